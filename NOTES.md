@@ -1,0 +1,12 @@
+# Notes
+
+## Open questions about the spec
+- **What counts as a swap?** The spec doesn't say. Here a swap is taking one tool out to make room for another. The rack starts empty, and putting a tool in a place that was never filled isn't a swap. To count every load instead, add the number of places or the number of different tools, whichever is less. The best order is the same either way.
+
+## Rules that must always hold
+1. Every job is done exactly once.
+2. Every job finds all its tools in the rack.
+3. The rack never holds more tools than it has places.
+4. Nobody can do the jobs in the returned order with fewer swaps.
+5. Nobody can do the jobs in any order with fewer swaps than the lower bound.
+6. A job that needs more tools than fit is named and refused, and nothing else is refused.
