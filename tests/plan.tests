@@ -1,0 +1,49 @@
+import rack { Job, Oversized, Step, TooManyTools }
+import ./model { Tools, jobs_of }
+
+type ManyJobs = List<Tools> where it.size <= 20
+
+test "the tool that's needed last is the one that's taken out" {
+  plan = rack.plan(jobs_of("ab c a b"), 2)
+  expect plan.swaps == 2
+  expect plan.steps == [
+    Step { job: 0, unload: [], load: ["a", "b"] },
+    Step { job: 1, unload: ["b"], load: ["c"] },
+    Step { job: 2, unload: [], load: [] },
+    Step { job: 3, unload: ["c"], load: ["b"] },
+  ]
+}
+
+test "the steps can be followed, and no others have fewer swaps" (needs: ManyJobs) {
+  jobs = model.jobs_needing(needs)
+  for places in model.smallest_rack(needs)..=6 {
+    plan = rack.plan(jobs, places)
+    expect model.follow(jobs, places, plan.steps) == plan.swaps
+    expect plan.swaps == model.fewest_swaps_in_order(needs, places)
+  }
+}
+
+test "every job that's too large is named" {
+  problem = TooManyTools {
+    places: 2,
+    jobs: [
+      Oversized { job: 1, name: "abc", tool_count: 3 },
+      Oversized { job: 3, name: "abcdd", tool_count: 4 },
+    ],
+  }
+
+  expect rack.plan(jobs_of("ab abc c abcdd"), 2) fails found and found == problem
+  expect "{problem}" == `the rack holds 2 tools, but "abc" needs 3, "abcdd" needs 4`
+}
+
+test "a tool that's listed twice takes one place" {
+  expect rack.plan(jobs_of("abab"), 2).steps == [Step { job: 0, unload: [], load: ["a", "b"] }]
+}
+
+test "there may be no jobs, no tools or no places" {
+  expect rack.plan([], each(0, 3)).steps == []
+  expect rack.plan([Job { name: "rest", tools: [] }], 0).steps.size == 1
+  expect rack.plan(jobs_of("a"), 0) fails TooManyTools { .. }
+}
+
+test "a huge rack needs no swaps" { expect rack.plan(jobs_of("ab cd ef"), 1 << 56).swaps == 0 }
