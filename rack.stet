@@ -30,6 +30,13 @@ TooManyTools is Shown {
 
 // Plans the jobs for a rack that has this many places, and that starts empty.
 pub fn plan(jobs: [Job], places: Size) -> Plan fails TooManyTools {
+  // The jobs are refused just when one of them needs more tools than fit, and those are named.
+  claim fails == jobs.any(job => job.tool_count() > places)
+  claim if fails TooManyTools(problem) { names_oversized(problem.jobs, jobs, places) }
+
+  // Every job is done once and finds all its tools, and the rack is never too full.
+  claim if succeeds { rules.is_workable(result.steps, jobs, places) }
+
   oversized = oversized_jobs(jobs, places)
   if not oversized.is_empty() { fail TooManyTools { places, jobs: oversized } }
 
@@ -38,8 +45,12 @@ pub fn plan(jobs: [Job], places: Size) -> Plan fails TooManyTools {
 }
 
 fn oversized_jobs(jobs: [Job], places: Size) -> List<Oversized> {
+  claim names_oversized(result, jobs, places)
+
   var oversized = List<Oversized>()
   for index, job in jobs {
+    invariant names_oversized(oversized, jobs[..index], places)
+
     tool_count = job.tool_count()
     if tool_count > places {
       oversized.push(Oversized { job: index, name: job.name, tool_count })
@@ -47,4 +58,17 @@ fn oversized_jobs(jobs: [Job], places: Size) -> List<Oversized> {
   }
 
   oversized
+}
+
+// The list has each job that doesn't fit, with its name and its number of tools, and no others.
+spec fn names_oversized(named: [Oversized], jobs: [Job], places: Int) -> Bool {
+  (every entry in named {
+    jobs.get(entry.job) is some(job)
+      and entry.name == job.name
+      and entry.tool_count == job.tool_count()
+      and entry.tool_count > places
+  })
+    and every index, job in jobs {
+      job.tool_count() <= places or any entry in named { entry.job == index }
+    }
 }

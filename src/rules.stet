@@ -1,4 +1,4 @@
-// What jobs and steps are.
+// What jobs and steps are, and the terms that the package's claims are written in.
 
 // Two tools are the same if their names are. A tool that's listed twice takes one place.
 pub data Job { name: Text, tools: List<Text> }
@@ -8,3 +8,41 @@ pub fn Job.tool_count(self) -> Size { Set.of(@tools).size }
 // Take out the tools in `unload`, put in those in `load`, and then do the job, which is given by
 // its position in the caller's list.
 pub data Step { job: Size, unload: List<Text>, load: List<Text> }
+
+pub spec fn has_no_repeats<T: Exact>(items: [T]) -> Bool { items.all_distinct(item => item) }
+
+pub spec fn Step.applied_to(self, rack: [Text]) -> [Text] {
+  rack.filter(tool => not @unload.has(tool)) + @load
+}
+
+// What's in the rack after these steps, if it started empty.
+pub spec fn rack_after(steps: [Step]) -> [Text] {
+  last = steps.last() else return []
+  last.applied_to(rack_after(steps[..steps.size - 1]))
+}
+
+// The step takes out only tools that are there, and puts in only tools that aren't. Its job then
+// finds all its tools. The unloading comes first, so the rack is never fuller than at the end.
+pub spec fn Step.works_on(self, rack: [Text], jobs: [Job], places: Int) -> Bool {
+  @job < jobs.size
+    and has_no_repeats(@unload)
+    and has_no_repeats(@load)
+    and (every tool in @unload { rack.has(tool) })
+    and (every tool in @load { not rack.has(tool) })
+    and (every tool in jobs[@job].tools { @applied_to(rack).has(tool) })
+    and @applied_to(rack).size <= places
+}
+
+pub spec fn all_work(steps: [Step], jobs: [Job], places: Int) -> Bool {
+  every turn, step in steps { step.works_on(rack_after(steps[..turn]), jobs, places) }
+}
+
+// Every job is done exactly once, with all its tools, in a rack that's never too full.
+pub spec fn is_workable(steps: [Step], jobs: [Job], places: Int) -> Bool {
+  steps.size == jobs.size and steps.all_distinct(step => step.job) and all_work(steps, jobs, places)
+}
+
+// Whether the job at this turn, which is a position in the order, needs the tool.
+pub spec fn is_needed(tool: Text, turn: Int, jobs: [Job], order: [Size]) -> Bool {
+  0 <= turn < order.size and order[turn] < jobs.size and jobs[order[turn]].tools.has(tool)
+}

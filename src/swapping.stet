@@ -1,48 +1,90 @@
 // Plans the swaps for jobs whose order is settled. A tool is only loaded when a job needs it, and
 // if the rack is then too full, it keeps the tools that are needed soonest.
 
-import ./rules { Job, Step }
+part proofs/swapping
 
-// For each tool, the turns at which it's needed, in order. A turn is a position in the order.
-type Uses = Map<Text, List<Size>>
+import ./rules { Job, Step, all_work, has_no_repeats, is_needed, rack_after }
+import ./timetable { Timetable }
 
-// Every job has to fit in the rack.
 pub fn steps_for(jobs: [Job], order: [Size], places: Size) -> List<Step> {
-  uses = list_uses(jobs, order)
+  proved require every job in order { job < jobs.size and jobs[job].tool_count() <= places }
+  claim result.size == order.size and every turn, step in result { step.job == order[turn] }
+  claim all_work(result, jobs, places)
+
+  uses = Timetable.new(jobs, order)
   var steps = List<Step>(), rack = List<Text>()
-  for turn, job in order {
-    load = without(Set.of(jobs[job].tools).keys(), rack)
-    unload = needed_last(rack, max(rack.size + load.size - places, 0), uses, turn, order.size)
-    rack = without(rack, unload) + load
-    steps.push(Step { job, unload, load })
+  for turn in 0..order.size {
+    invariant steps.size == turn and every earlier, step in steps { step.job == order[earlier] }
+    invariant rack == rack_after(steps) and has_no_repeats(rack) and rack.size <= places
+    invariant all_work(steps, jobs, places)
+
+    step = step_at(turn, rack, jobs, order, places, uses)
+    proof one_more_works(steps, step, jobs, places)
+    rack = without(rack, step.unload) + step.load
+    steps.push(step)
   }
 
   steps
 }
 
-fn list_uses(jobs: [Job], order: [Size]) -> Uses {
-  var uses = Uses()
-  for turn, job in order {
-    for tool in jobs[job].tools { uses.get_or_insert(tool, []).push(turn) }
+fn step_at(
+  turn: Size,
+  rack: [Text],
+  jobs: [Job],
+  order: [Size],
+  places: Size,
+  uses: Timetable,
+) -> Step {
+  proved require turn < order.size and order[turn] < jobs.size
+  proved require jobs[order[turn]].tool_count() <= places
+  proved require has_no_repeats(rack) and rack.size <= places
+  proved require uses.is_for(jobs, order)
+  claim result.job == order[turn] and result.works_on(rack, jobs, places)
+  claim has_no_repeats(result.applied_to(rack))
+
+  needed = Set.of(jobs[order[turn]].tools).keys()
+  load = without(needed, rack)
+  unload = needed_last(rack, max(rack.size + load.size - places, 0), uses, turn)
+  step = Step { job: order[turn], unload, load }
+  proof {
+    prove has_no_repeats(needed)
+    prove every tool in needed { jobs[order[turn]].tools.has(tool) }
+    prove every tool in jobs[order[turn]].tools { needed.has(tool) }
+    applying(step, rack)
+    prove every out in step.unload { not needed.has(out) } by {
+      if needed.has(out) {
+        timetable.next_use_is_first(uses, out, turn, jobs, order)
+        prove every tool in step.applied_to(rack) { needed.has(tool) } by {
+          timetable.next_use_is_first(uses, tool, turn, jobs, order)
+        }
+
+        pigeonhole(step.applied_to(rack) + [out], tool => tool, needed)
+      }
+    }
   }
 
-  uses
-}
-
-// Returns the first turn, from this one on, at which the tool is needed, or else `end`.
-fn next_use(uses: Uses, tool: Text, turn: Size, end: Size) -> Size {
-  turns = uses.get(tool) else return end
-  turns.get(turns.partition_point(used => used < turn)) else end
+  step
 }
 
 // Chooses `count` tools to take out. Those that this turn's job needs sort first, so they stay.
-fn needed_last(rack: [Text], count: Size, uses: Uses, turn: Size, end: Size) -> List<Text> {
+fn needed_last(rack: [Text], count: Size, uses: Timetable, turn: Size) -> List<Text> {
+  proved require has_no_repeats(rack) and count <= rack.size
+  claim result.size == count and has_no_repeats(result)
+  claim every out in result { rack.has(out) }
+  claim every out in result {
+    every tool in rack {
+      result.has(tool) or uses.next_use(tool, turn) <= uses.next_use(out, turn)
+    }
+  }
+
   if count == 0 { return [] }
-  soonest_first = rack.sorted_by(tool => next_use(uses, tool, turn, end))
+  soonest_first = rack.sorted_by(tool => uses.next_use(tool, turn))
   copy soonest_first[rack.size - count..]
 }
 
 fn without(tools: [Text], unwanted: [Text]) -> List<Text> {
+  claim result == tools.filter(tool => not unwanted.has(tool))
+
   unwanted_set = Set.of(unwanted)
   tools.filter(tool => not unwanted_set.has(tool))
 }
