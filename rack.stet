@@ -16,6 +16,9 @@ pub data Plan {
   swaps: Int,
 }
 
+// Returns the jobs' positions in the caller's list, in the order to do them.
+pub fn Plan.order(self) -> List<Size> { @steps.map(step => step.job) }
+
 // A job that needs more tools than the rack holds. `job` is its position in the caller's list.
 pub data Oversized { job: Size, name: Text, tool_count: Size }
 
@@ -36,6 +39,16 @@ pub fn plan(jobs: [Job], places: Size) -> Plan fails TooManyTools {
 
   // Every job is done once and finds all its tools, and the rack is never too full.
   claim if succeeds { rules.is_workable(result.steps, jobs, places) }
+
+  // No other way to do the jobs in this order has fewer swaps.
+  claim if succeeds { result.swaps == rules.swaps_in(result.steps) }
+  claim every rival: List<Step> {
+    if succeeds
+        and rules.is_workable(rival, jobs, places)
+        and rules.follows(rival, result.order()) {
+      result.swaps <= rules.swaps_in(rival)
+    }
+  }
 
   oversized = oversized_jobs(jobs, places)
   if not oversized.is_empty() { fail TooManyTools { places, jobs: oversized } }

@@ -46,3 +46,13 @@ pub spec fn is_workable(steps: [Step], jobs: [Job], places: Int) -> Bool {
 pub spec fn is_needed(tool: Text, turn: Int, jobs: [Job], order: [Size]) -> Bool {
   0 <= turn < order.size and order[turn] < jobs.size and jobs[order[turn]].tools.has(tool)
 }
+
+pub spec fn is_needed_in(tool: Text, from: Int, to: Int, jobs: [Job], order: [Size]) -> Bool {
+  any turn in from..to { is_needed(tool, turn, jobs, order) }
+}
+
+pub spec fn follows(steps: [Step], order: [Size]) -> Bool {
+  steps.size == order.size and every turn, step in steps { step.job == order[turn] }
+}
+
+pub spec fn swaps_in(steps: [Step]) -> Int { steps.sum(step => step.unload.size) }

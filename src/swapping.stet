@@ -3,25 +3,41 @@
 
 part proofs/swapping
 
-import ./rules { Job, Step, all_work, has_no_repeats, is_needed, rack_after }
+import ./proofs/runs
+import ./rules {
+  Job, Step, all_work, follows, has_no_repeats, is_needed, is_needed_in, rack_after, swaps_in,
+}
 import ./timetable { Timetable }
 
 pub fn steps_for(jobs: [Job], order: [Size], places: Size) -> List<Step> {
   proved require every job in order { job < jobs.size and jobs[job].tool_count() <= places }
-  claim result.size == order.size and every turn, step in result { step.job == order[turn] }
-  claim all_work(result, jobs, places)
+  claim follows(result, order) and all_work(result, jobs, places)
+  claim every rival: List<Step> {
+    if follows(rival, order) and all_work(rival, jobs, places) {
+      swaps_in(result) <= swaps_in(rival)
+    }
+  }
 
   uses = Timetable.new(jobs, order)
   var steps = List<Step>(), rack = List<Text>()
   for turn in 0..order.size {
     invariant steps.size == turn and every earlier, step in steps { step.job == order[earlier] }
     invariant rack == rack_after(steps) and has_no_repeats(rack) and rack.size <= places
-    invariant all_work(steps, jobs, places)
+    invariant all_work(steps, jobs, places) and all_keep_soonest(steps, jobs, order, places)
 
     step = step_at(turn, rack, jobs, order, places, uses)
     proof one_more_works(steps, step, jobs, places)
+    proof one_more_keeps_soonest(steps, step, jobs, order, places)
     rack = without(rack, step.unload) + step.load
     steps.push(step)
+  }
+
+  prove every rival: List<Step> {
+    if follows(rival, order) and all_work(rival, jobs, places) {
+      swaps_in(steps) <= swaps_in(rival)
+    }
+  } by {
+    stays_ahead(steps, rival, order.size, order.size, [], jobs, order, places)
   }
 
   steps
@@ -41,6 +57,7 @@ fn step_at(
   proved require uses.is_for(jobs, order)
   claim result.job == order[turn] and result.works_on(rack, jobs, places)
   claim has_no_repeats(result.applied_to(rack))
+  claim keeps_soonest(result, rack, turn, jobs, order, places)
 
   needed = Set.of(jobs[order[turn]].tools).keys()
   load = without(needed, rack)

@@ -12,7 +12,6 @@ pub fn Timetable.new(jobs: [Job], order: [Size]) -> Timetable {
   for turn, job in order {
     invariant every tool: Text { lists_turns(turns_of(turns, tool), tool, turn, jobs, order) }
 
-    spec before = turns
     for at, tool in jobs[job].tools {
       invariant every other: Text {
         lists_turns(

@@ -20,3 +20,117 @@ proof fn applying(step: Step, rack: [Text]) {
   pigeonhole(leaving, tool => tool, step.unload)
   pigeonhole(step.unload, tool => tool, leaving)
 }
+
+// The step loads only what its job needs, and unloads only what it must. Each tool that it keeps is
+// needed no later than any that it takes out.
+spec fn keeps_soonest(
+  step: Step,
+  rack: [Text],
+  turn: Int,
+  jobs: [Job],
+  order: [Size],
+  places: Int,
+) -> Bool {
+  (every tool in step.load { is_needed(tool, turn, jobs, order) })
+    and (step.unload.size == 0 or step.applied_to(rack).size == places)
+    and every out in step.unload {
+      every later in turn..order.size {
+        if is_needed(out, later, jobs, order) {
+          every tool in step.applied_to(rack) { is_needed_in(tool, turn, later + 1, jobs, order) }
+        }
+      }
+    }
+}
+
+spec fn all_keep_soonest(steps: [Step], jobs: [Job], order: [Size], places: Int) -> Bool {
+  every turn, step in steps {
+    keeps_soonest(step, rack_after(steps[..turn]), turn, jobs, order, places)
+  }
+}
+
+proof fn one_more_keeps_soonest(
+  steps: [Step],
+  step: Step,
+  jobs: [Job],
+  order: [Size],
+  places: Int,
+) {
+  require all_keep_soonest(steps, jobs, order, places)
+  require keeps_soonest(step, rack_after(steps), steps.size, jobs, order, places)
+  claim all_keep_soonest(steps + [step], jobs, order, places)
+
+  prove every turn in 0..=steps.size { (steps + [step])[..turn] == steps[..turn] }
+}
+
+proof fn rack_has_no_repeats(steps: [Step], done: Int, jobs: [Job], places: Int) {
+  require all_work(steps, jobs, places), 0 <= done <= steps.size
+  decreases done
+  claim has_no_repeats(rack_after(steps[..done]))
+
+  if done > 0 {
+    rack_has_no_repeats(steps, done - 1, jobs, places)
+    runs.one_turn(steps, done - 1)
+    applying(steps[done - 1], rack_after(steps[..done - 1]))
+  }
+}
+
+// Keeping the tools that are needed soonest is never worse than a rival's steps. After `done` turns
+// it has made no more swaps. What's more, if it lacks some tools that are needed before turn `end`,
+// it could make room for them all, and still have made no more swaps than the rival has by then.
+proof fn stays_ahead(
+  steps: [Step],
+  rival: [Step],
+  done: Int,
+  end: Int,
+  lacking: [Text],
+  jobs: [Job],
+  order: [Size],
+  places: Int,
+) {
+  require follows(steps, order),
+    all_work(steps, jobs, places),
+    all_keep_soonest(steps, jobs, order, places)
+  require follows(rival, order), all_work(rival, jobs, places)
+  require 0 <= done <= end <= order.size, places >= 0, has_no_repeats(lacking)
+  require every tool in lacking {
+    not rack_after(steps[..done]).has(tool) and is_needed_in(tool, done, end, jobs, order)
+  }
+
+  decreases done
+  claim swaps_in(steps[..done]) <= swaps_in(rival[..done])
+  claim swaps_in(steps[..done]) + rack_after(steps[..done]).size + lacking.size - places
+    <= swaps_in(rival[..end])
+
+  if done == 0 {
+    if end > 0 {
+      runs.run_forces_swaps(rival, lacking, 0, end - 1, jobs, order, places)
+    }
+  } else {
+    spec turn = done - 1
+    spec step = steps[turn]
+    spec rack = rack_after(steps[..turn])
+    prove step.works_on(rack, jobs, places) and keeps_soonest(step, rack, turn, jobs, order, places)
+    runs.one_turn(steps, turn)
+    runs.one_turn(rival, turn)
+    rack_has_no_repeats(steps, turn, jobs, places)
+    applying(step, rack)
+    stays_ahead(steps, rival, turn, done, step.load, jobs, order, places)
+    if lacking.any(tool => step.unload.has(tool)) {
+      // The step took out one of them, so all that it kept is needed by then too. The rival has to
+      // get all those tools through its rack.
+      prove every tool in step.applied_to(rack) { is_needed_in(tool, turn, end, jobs, order) }
+      runs.run_forces_swaps(
+        rival,
+        step.applied_to(rack) + lacking,
+        turn,
+        end - 1,
+        jobs,
+        order,
+        places,
+      )
+    } else {
+      // They were lacking before the step too, along with the tools that it loaded.
+      stays_ahead(steps, rival, turn, end, step.load + lacking, jobs, order, places)
+    }
+  }
+}

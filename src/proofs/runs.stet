@@ -1,0 +1,49 @@
+// The fact that limits every plan, however it was made: if a run of consecutive jobs needs more
+// tools than fit, each extra tool costs a swap between the first job of the run and the last.
+
+import ../rules { Job, Step, all_work, follows, has_no_repeats, is_needed_in, rack_after, swaps_in }
+
+pub proof fn run_forces_swaps(
+  steps: [Step],
+  tools: [Text],
+  first: Int,
+  last: Int,
+  jobs: [Job],
+  order: [Size],
+  places: Int,
+) {
+  require all_work(steps, jobs, places), follows(steps, order), 0 <= first <= last < steps.size
+  require has_no_repeats(tools)
+  require every tool in tools {
+    rack_after(steps[..first + 1]).has(tool) or is_needed_in(tool, first, last + 1, jobs, order)
+  }
+
+  decreases last - first
+  claim swaps_in(steps[..last + 1]) >= swaps_in(steps[..first + 1]) + tools.size - places
+
+  one_turn(steps, first)
+  prove steps[first].works_on(rack_after(steps[..first]), jobs, places)
+  if first == last {
+    pigeonhole(tools, tool => tool, rack_after(steps[..first + 1]))
+  } else {
+    // Each tool that the next step takes out pays for itself, and the others are left to the rest.
+    spec unload = steps[first + 1].unload
+    one_turn(steps, first + 1)
+    pigeonhole(tools.filter(tool => unload.has(tool)), tool => tool, unload)
+    run_forces_swaps(
+      steps,
+      tools.filter(tool => not unload.has(tool)),
+      first + 1,
+      last,
+      jobs,
+      order,
+      places,
+    )
+  }
+}
+
+pub proof fn one_turn(steps: [Step], turn: Int) {
+  require 0 <= turn < steps.size
+  claim rack_after(steps[..turn + 1]) == steps[turn].applied_to(rack_after(steps[..turn]))
+  claim swaps_in(steps[..turn + 1]) == swaps_in(steps[..turn]) + steps[turn].unload.size
+}
