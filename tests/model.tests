@@ -1,6 +1,7 @@
 // A slow, plain model of the rack, written from the spec. It calls none of the package's code.
 
 import rack { Job, Step }
+import random
 
 // With so few tools, generated jobs often share them. Bit n stands for tool n.
 pub type Tools = Int where 0 <= it < 64
@@ -62,4 +63,20 @@ pub fn fewest_swaps_in_order(needs: [Tools], places: Size) -> Int {
   }
 
   reached.map(((_, swaps)) => swaps).min() else panic("every job fits")
+}
+
+// Makes jobs that each need from `fewest` to `most` of the tools.
+pub fn random_jobs(
+  seed: Int,
+  count: Size,
+  tool_count: Size,
+  fewest: Size,
+  most: Size,
+) -> List<Job> {
+  var rng = random.new(seed)
+  tools = List.filled_by(tool_count, tool => "tool {tool}")
+  List.filled_by(count, index => {
+    size = Size(rng.between(fewest, most))
+    Job { name: "job {index}", tools: rng.sample(tools, size) }
+  })
 }

@@ -1,0 +1,55 @@
+// Counts the swaps that the best swapping makes for an order, without planning them.
+//
+// If a run of consecutive jobs needs more tools than fit, each extra tool costs a swap. Cut the
+// order into runs, so that each begins with the last job of the one before, and those costs add up.
+// The costliest way to cut it gives exactly the swaps of keeping the tools needed soonest.
+
+import ./tool_set { ToolSet }
+import ./workshop { Workshop }
+
+// The score of an order up to and including one of its turns.
+pub data Score {
+  swaps: Int = 0,
+  // Where the costliest last run begins. A run that begins earlier can never overtake it, since any
+  // tool that's new to the longer run is new to this one too.
+  run_start: Size = 0,
+}
+
+pub type Scorer { run: ToolSet }
+
+pub fn Scorer.new(shop: Workshop) -> Scorer { Scorer { run: shop.no_tools() } }
+
+// Scores doing the jobs in `done`, which has these scores, and then using the tools in `next`.
+pub inline fn Scorer.score_next(
+  edit self,
+  shop: Workshop,
+  done: [Size],
+  scores: [Score],
+  next: ToolSet,
+) -> Score {
+  require scores.size == done.size
+
+  previous = scores.last() else return Score {}
+  @run.copy_from(next)
+  var most = -1, run_start = previous.run_start
+  for first in reverse previous.run_start..done.size {
+    total = scores[first].swaps + @run.add_all(shop.needs[done[first]])
+    if total > most { (most, run_start) = (total, first) }
+  }
+
+  Score { swaps: max(previous.swaps, most - shop.places), run_start }
+}
+
+// Returns the score at each turn.
+pub fn scores_of(shop: Workshop, order: [Size]) -> List<Score> {
+  var scorer = Scorer.new(shop), scores = List<Score>()
+  for turn, job in order {
+    scores.push(scorer.score_next(shop, order[..turn], scores, shop.needs[job]))
+  }
+
+  scores
+}
+
+pub fn swaps_of(shop: Workshop, order: [Size]) -> Int {
+  scores_of(shop, order).last()?.swaps else 0
+}
