@@ -4,10 +4,17 @@
 pub module
 
 import ./src/rules
+import ./src/search
 import ./src/swapping
+import ./src/workshop { Workshop }
 
 pub type Job = rules.Job
 pub type Step = rules.Step
+
+pub data Options {
+  // How much work to spend on looking for a better order. With 0, the jobs stay as they're listed.
+  effort: Size = 100_000_000,
+}
 
 pub data Plan {
   // There is a step for each job, in the order to do them.
@@ -31,8 +38,8 @@ TooManyTools is Shown {
   }
 }
 
-// Plans the jobs for a rack that has this many places, and that starts empty.
-pub fn plan(jobs: [Job], places: Size) -> Plan fails TooManyTools {
+// Orders the jobs, and plans their swaps, for a rack that has this many places and starts empty.
+pub fn plan(jobs: [Job], places: Size, options: Options = Options {}) -> Plan fails TooManyTools {
   // The jobs are refused just when one of them needs more tools than fit, and those are named.
   claim fails == jobs.any(job => job.tool_count() > places)
   claim if fails TooManyTools(problem) { names_oversized(problem.jobs, jobs, places) }
@@ -53,7 +60,8 @@ pub fn plan(jobs: [Job], places: Size) -> Plan fails TooManyTools {
   oversized = oversized_jobs(jobs, places)
   if not oversized.is_empty() { fail TooManyTools { places, jobs: oversized } }
 
-  steps = swapping.steps_for(jobs, List.filled_by(jobs.size, job => Size(job)), places)
+  order = search.best_order(Workshop.new(jobs, places), options.effort)
+  steps = swapping.steps_for(jobs, order, places)
   Plan { steps, swaps: steps.sum(step => step.unload.size) }
 }
 

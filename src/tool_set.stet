@@ -29,3 +29,19 @@ pub inline fn ToolSet.add_all(edit self, other: ToolSet) -> ignorable Int {
 
   count
 }
+
+pub fn ToolSet.count(self) -> Int { @words.sum(word => word.count_ones()) }
+
+pub simd fn ToolSet.count_shared(self, other: ToolSet) -> Int {
+  require other.words.size == @words.size
+
+  var count = 0
+  for at in 0..@words.size { count += (@words[at] & other.words[at]).count_ones() }
+  count
+}
+
+pub fn ToolSet.has_all(self, other: ToolSet) -> Bool {
+  require other.words.size == @words.size
+
+  every at in 0..@words.size { other.words[at] & ~@words[at] == 0 }
+}

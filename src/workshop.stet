@@ -22,6 +22,8 @@ pub fn Workshop.new(jobs: [Job], places: Size) -> Workshop {
   Workshop { places, tool_count: numbers.size, needs }
 }
 
+pub fn Workshop.listed_order(self) -> List<Size> { List.filled_by(@needs.size, job => Size(job)) }
+
 pub fn Workshop.no_tools(self) -> ToolSet { ToolSet.empty(@tool_count) }
 
 fn numbered(tools: [Text], numbers: Map<Text, Size>) -> ToolSet {

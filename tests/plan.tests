@@ -1,10 +1,13 @@
-import rack { Job, Oversized, Step, TooManyTools }
+import rack { Job, Options, Oversized, Step, TooManyTools }
 import ./model { Tools, jobs_of }
 
 type ManyJobs = List<Tools> where it.size <= 20
 
+const as_listed = Options { effort: 0 }
+const brief = Options { effort: 5000 }
+
 test "the tool that's needed last is the one that's taken out" {
-  plan = rack.plan(jobs_of("ab c a b"), 2)
+  plan = rack.plan(jobs_of("ab c a b"), 2, as_listed)
   expect plan.swaps == 2
   expect plan.steps == [
     Step { job: 0, unload: [], load: ["a", "b"] },
@@ -17,10 +20,29 @@ test "the tool that's needed last is the one that's taken out" {
 test "the steps can be followed, and no others have fewer swaps" (needs: ManyJobs) {
   jobs = model.jobs_needing(needs)
   for places in model.smallest_rack(needs)..=6 {
-    plan = rack.plan(jobs, places)
-    expect model.follow(jobs, places, plan.steps) == plan.swaps
-    expect plan.swaps == model.fewest_swaps_in_order(needs, places)
+    for options in [as_listed, brief] {
+      plan = rack.plan(jobs, places, options)
+      expect model.follow(jobs, places, plan.steps) == plan.swaps
+      expect plan.swaps == model.fewest_swaps_in_order(plan.order().map(job => needs[job]), places)
+    }
   }
+}
+
+test "the order is never worse than the one that was listed" (needs: ManyJobs) {
+  jobs = model.jobs_needing(needs)
+  for places in model.smallest_rack(needs)..=6 {
+    expect rack.plan(jobs, places, brief).swaps <= model.fewest_swaps_in_order(needs, places)
+  }
+}
+
+test "jobs that share tools are brought together" {
+  jobs = jobs_of("ab de bc a ef cd f")
+  expect rack.plan(jobs, 2, as_listed).swaps == 10
+  expect rack.plan(jobs, 2).swaps == 4
+}
+
+test "an order that can't be improved is left as it is" {
+  expect rack.plan(jobs_of("a ef de cd bc ab"), 6).order() == [0, 1, 2, 3, 4, 5]
 }
 
 test "every job that's too large is named" {

@@ -1,0 +1,34 @@
+// Builds a first order, by always going on to the job that best suits the tools that were just
+// used.
+
+import ./tool_set { ToolSet }
+import ./workshop { Workshop }
+
+pub fn order(shop: Workshop, jobs: [Size]) -> List<Size> {
+  sizes = shop.needs.map(tools => tools.count())
+  var done = List<Size>(), left = copy jobs
+  while not left.is_empty() {
+    decreases left.size
+
+    recent = recent_tools(shop, done)
+    best = left.find_min_by(job => {
+      shared = shop.needs[job].count_shared(recent)
+      (sizes[job] - shared, -shared)
+    })
+
+    done.push(left.remove(best else panic("a job is left")))
+  }
+
+  done
+}
+
+// Guesses what the rack holds: the tools of as many of the latest jobs as fit together.
+fn recent_tools(shop: Workshop, done: [Size]) -> ToolSet {
+  var tools = shop.no_tools(), wider = shop.no_tools()
+  for job in reverse done {
+    if wider.add_all(shop.needs[job]) > shop.places { break }
+    tools.copy_from(wider)
+  }
+
+  tools
+}
