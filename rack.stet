@@ -14,6 +14,8 @@ pub type Step = rules.Step
 pub data Options {
   // How much work to spend on looking for a better order. With 0, the jobs stay as they're listed.
   effort: Size = 100_000_000,
+  // The same jobs and options always give the same plan. Another seed may find a better one.
+  seed: Int = 0,
 }
 
 pub data Plan {
@@ -60,7 +62,7 @@ pub fn plan(jobs: [Job], places: Size, options: Options = Options {}) -> Plan fa
   oversized = oversized_jobs(jobs, places)
   if not oversized.is_empty() { fail TooManyTools { places, jobs: oversized } }
 
-  order = search.best_order(Workshop.new(jobs, places), options.effort)
+  order = search.best_order(Workshop.new(jobs, places), options.effort, options.seed)
   steps = swapping.steps_for(jobs, order, places)
   Plan { steps, swaps: steps.sum(step => step.unload.size) }
 }

@@ -15,7 +15,11 @@ pub data Score {
   run_start: Size = 0,
 }
 
-pub type Scorer { run: ToolSet }
+pub type Scorer {
+  run: ToolSet,
+  // The work done so far, in the units of the caller's effort.
+  pub readonly work: Int = 0,
+}
 
 pub fn Scorer.new(shop: Workshop) -> Scorer { Scorer { run: shop.no_tools() } }
 
@@ -30,6 +34,7 @@ pub inline fn Scorer.score_next(
   require scores.size == done.size
 
   previous = scores.last() else return Score {}
+  @work += (done.size - previous.run_start + 1) * (1 + shop.tool_count / 256)
   @run.copy_from(next)
   var most = -1, run_start = previous.run_start
   for first in reverse previous.run_start..done.size {

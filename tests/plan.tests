@@ -1,4 +1,5 @@
 import rack { Job, Options, Oversized, Step, TooManyTools }
+import random
 import ./model { Tools, jobs_of }
 
 type ManyJobs = List<Tools> where it.size <= 20
@@ -38,11 +39,35 @@ test "the order is never worse than the one that was listed" (needs: ManyJobs) {
 test "jobs that share tools are brought together" {
   jobs = jobs_of("ab de bc a ef cd f")
   expect rack.plan(jobs, 2, as_listed).swaps == 10
-  expect rack.plan(jobs, 2).swaps == 4
+  expect rack.plan(jobs, 2, brief).swaps == 4
 }
 
 test "an order that can't be improved is left as it is" {
-  expect rack.plan(jobs_of("a ef de cd bc ab"), 6).order() == [0, 1, 2, 3, 4, 5]
+  expect rack.plan(jobs_of("a ef de cd bc ab"), 6, brief).order() == [0, 1, 2, 3, 4, 5]
+}
+
+// Each job needs some of six neighboring tools, further along than the last job's. So before the
+// jobs are shuffled, no tool has to be loaded twice.
+fn shuffled_chain(seed: Int) -> List<Job> {
+  var rng = random.new(seed)
+  tools = List.filled_by(35, tool => "tool {tool}")
+  var jobs =
+    List.filled_by(30, at => Job { name: "job {at}", tools: rng.sample(tools[at..at + 6], 4) })
+  rng.shuffle(edit jobs)
+  jobs
+}
+
+test "the search finds an order that was hidden by a shuffle" {
+  jobs = shuffled_chain(each(0..3))
+  tools = Set.of(jobs.flat_map(job => job.tools))
+  expect rack.plan(jobs, 6, Options { effort: 3_000_000 }).swaps == tools.size - 6
+}
+
+test "the same seed gives the same plan, and another gives another" {
+  jobs = model.random_jobs(1, 25, 30, 3, 8)
+  plan = rack.plan(jobs, 10, Options { effort: 100_000, seed: 1 })
+  expect rack.plan(jobs, 10, Options { effort: 100_000, seed: 1 }) == plan
+  expect rack.plan(jobs, 10, Options { effort: 100_000, seed: 2 }) != plan
 }
 
 test "every job that's too large is named" {

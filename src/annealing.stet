@@ -1,0 +1,105 @@
+// Improves an order by simulated annealing. It tries random rearrangements, and keeps each one that
+// adds no swaps. It keeps a few that do, less and less often, to get out of dead ends.
+
+import random
+import ./scoring { Score, Scorer }
+import ./workshop { Workshop }
+
+// These did best on lists of 10 to 1,000 jobs. A move that adds one swap is kept about one time in
+// 17 at first, and almost never by the end.
+const first_temperature = 0.35
+const last_temperature = 0.08
+
+// A rearrangement of the turns in `from..to`.
+data Move { from: Size, to: Size, kind: Kind }
+type Kind = reverse_all | swap_ends | rotate(Size)
+
+// The trial's order and scores are the same as the current ones, except while a move is tried.
+type Walk { current: Scored, trial: Scored, scorer: Scorer }
+data Scored { order: List<Size>, scores: List<Score> }
+
+// Returns the best order that it meets. It stops early if that has only `target` swaps.
+pub fn improve(shop: Workshop, start: [Size], target: Int, effort: Size, seed: Int) -> List<Size> {
+  if start.size < 3 { return copy start }
+
+  var walk = Walk.new(shop, start), rng = random.new(seed)
+  var best = copy start, fewest = walk.swaps()
+  while walk.scorer.work < effort and fewest > target {
+    progress = F64(walk.scorer.work) / F64(effort)
+    temperature = first_temperature + (last_temperature - first_temperature) * progress
+    tolerance = -temperature * (1.0 - rng.float()).ln()
+    walk.try_move(shop, random_move(edit rng, start.size), tolerance)
+    if walk.swaps() < fewest { (best, fewest) = (walk.current.order, walk.swaps()) }
+  }
+
+  best
+}
+
+fn random_move(edit rng: random.Rng, turns: Size) -> Move {
+  a = rng.below(turns)
+  b = (a + rng.between(1, turns - 1)) % turns
+  (from, to) = (min(a, b), max(a, b) + 1)
+  block = rng.between(1, min(3, to - from - 1))
+  kind: Kind = match rng.below(8) {
+    0..=2 => :reverse_all
+    3 => :swap_ends
+    4 => :rotate(block)
+    5 => :rotate(to - from - block)
+    else => :rotate(rng.between(1, to - from - 1))
+  }
+
+  Move { from, to, kind }
+}
+
+fn Move.apply(self, edit order: [Size]) {
+  edit turns = order[@from..@to]
+  match @kind {
+    :reverse_all => turns.reverse()
+    :swap_ends => turns.swap(0, turns.size - 1)
+    :rotate(count) => turns.rotate_left(count)
+  }
+}
+
+fn Walk.new(shop: Workshop, order: [Size]) -> Walk {
+  current = Scored { order, scores: scoring.scores_of(shop, order) }
+  Walk { current, trial: current, scorer: Scorer.new(shop) }
+}
+
+fn Walk.swaps(self) -> Int { @current.scores[@current.scores.size - 1].swaps }
+
+// Keeps the move if it adds no more swaps than the tolerance.
+fn Walk.try_move(edit self, shop: Workshop, move: Move, tolerance: F64) {
+  move.apply(edit @trial.order)
+  end = @rescore(shop, move)
+  added = @trial.scores[end - 1].swaps - @current.scores[end - 1].swaps
+  if F64(added) <= tolerance {
+    for edit score in @trial.scores[end..] { score.swaps += added }
+    @current.copy_turns(@trial, move.from, @trial.order.size)
+  } else {
+    @trial.copy_turns(@current, move.from, end)
+  }
+}
+
+// Scores the trial from where the move begins, and returns where it stopped. It can stop once all
+// the runs that still matter are past the move, and their scores are all off by the same amount,
+// since every later score is then off by that amount too.
+simd fn Walk.rescore(edit self, shop: Workshop, move: Move) -> Size {
+  var added = 0, steady_from = move.to
+  for turn in move.from..@trial.order.size {
+    next = shop.needs[@trial.order[turn]]
+    score = @scorer.score_next(shop, @trial.order[..turn], @trial.scores[..turn], next)
+    @trial.scores[turn] = score
+    if turn < move.to { continue }
+
+    was = @current.scores[turn]
+    if score.swaps - was.swaps != added { (added, steady_from) = (score.swaps - was.swaps, turn) }
+    if score.run_start == was.run_start and score.run_start >= steady_from { return turn + 1 }
+  }
+
+  @trial.order.size
+}
+
+fn Scored.copy_turns(edit self, other: Scored, from: Size, to: Size) {
+  @order[from..to].copy_from(other.order[from..to])
+  @scores[from..to].copy_from(other.scores[from..to])
+}
