@@ -23,6 +23,8 @@ pub data Plan {
   steps: List<Step>,
   // How many times a tool is taken out to make room for another.
   swaps: Int,
+  // No order has fewer swaps than this. If `swaps` is the same, the order is the best there is.
+  lower_bound: Int,
 }
 
 // Returns the jobs' positions in the caller's list, in the order to do them.
@@ -62,9 +64,9 @@ pub fn plan(jobs: [Job], places: Size, options: Options = Options {}) -> Plan fa
   oversized = oversized_jobs(jobs, places)
   if not oversized.is_empty() { fail TooManyTools { places, jobs: oversized } }
 
-  order = search.best_order(Workshop.new(jobs, places), options.effort, options.seed)
-  steps = swapping.steps_for(jobs, order, places)
-  Plan { steps, swaps: steps.sum(step => step.unload.size) }
+  found = search.best_order(Workshop.new(jobs, places), options.effort, options.seed)
+  steps = swapping.steps_for(jobs, found.order, places)
+  Plan { steps, swaps: steps.sum(step => step.unload.size), lower_bound: found.lower_bound }
 }
 
 fn oversized_jobs(jobs: [Job], places: Size) -> List<Oversized> {

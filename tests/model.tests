@@ -65,6 +65,20 @@ pub fn fewest_swaps_in_order(needs: [Tools], places: Size) -> Int {
   reached.map(((_, swaps)) => swaps).min() else panic("every job fits")
 }
 
+pub fn fewest_swaps_in_any_order(needs: [Tools], places: Size) -> Int {
+  orders_of(needs).map(order => fewest_swaps_in_order(order, places)).min() else panic("no order")
+}
+
+fn orders_of(needs: [Tools]) -> List<List<Tools>> {
+  if needs.is_empty() { return [[]] }
+  var orders = List<List<Tools>>()
+  for shorter in orders_of(needs[1..]) {
+    for at in 0..=shorter.size { orders.push(shorter[..at] + needs[..1] + shorter[at..]) }
+  }
+
+  orders
+}
+
 // Makes jobs that each need from `fewest` to `most` of the tools.
 pub fn random_jobs(
   seed: Int,

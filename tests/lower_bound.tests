@@ -1,0 +1,28 @@
+import rack { Options }
+import ./model { Tools, jobs_of }
+
+type FewJobs = List<Tools> where it.size <= 5
+
+test "no order has fewer swaps than the lower bound" (needs: FewJobs, has_spare_place: Bool) {
+  places = model.smallest_rack(needs) + Int(has_spare_place)
+  fewest = model.fewest_swaps_in_any_order(needs, places)
+  for effort in [0, 1, 100, 10_000] {
+    plan = rack.plan(model.jobs_needing(needs), places, Options { effort })
+    expect 0 <= plan.lower_bound <= fewest <= plan.swaps
+  }
+}
+
+test "each tool beyond the rack's size costs a swap" {
+  expect rack.plan(jobs_of("ab cd ef ab"), 3, Options { effort: 0 }).lower_bound == 3
+}
+
+test "jobs that fill the rack cost a swap each, even with smaller jobs among them" {
+  expect rack.plan(jobs_of("ab ac ad bc bd cd a"), 2, Options { effort: 1 }).lower_bound == 5
+  expect rack.plan(jobs_of("abc abd abe acd ace bcd bce de"), 3, Options { effort: 1 }).lower_bound
+    == 7
+}
+
+test "the search stops once it meets the lower bound" {
+  plan = rack.plan(jobs_of("ab cd bc ef de"), 2, Options { effort: 1 << 56 })
+  expect plan.swaps == 4 and plan.lower_bound == 4
+}
