@@ -13,7 +13,7 @@ pub type Step = rules.Step
 
 pub data Options {
   // How much work to spend on looking for a better order. With 0, the jobs stay as they're listed.
-  effort: Size = 100_000_000,
+  effort: Size = 200_000_000,
   // The same jobs and options always give the same plan. Another seed may find a better one.
   seed: Int = 0,
 }

@@ -23,6 +23,11 @@ pub type Scorer {
 
 pub fn Scorer.new(shop: Workshop) -> Scorer { Scorer { run: shop.no_tools() } }
 
+// A unit of work is reading one job's set of tools, or 256 tools' worth of a larger set.
+pub fn Scorer.count_work(edit self, shop: Workshop, sets: Size) {
+  @work += sets * (1 + shop.tool_count / 256)
+}
+
 // Scores doing the jobs in `done`, which has these scores, and then using the tools in `next`.
 pub inline fn Scorer.score_next(
   edit self,
@@ -34,7 +39,7 @@ pub inline fn Scorer.score_next(
   require scores.size == done.size
 
   previous = scores.last() else return Score {}
-  @work += (done.size - previous.run_start + 1) * (1 + shop.tool_count / 256)
+  @count_work(shop, done.size - previous.run_start + 1)
   @run.copy_from(next)
   var most = -1, run_start = previous.run_start
   for first in reverse previous.run_start..done.size {

@@ -2,6 +2,7 @@
 
 import ./annealing
 import ./bounds
+import ./exhaustive
 import ./greedy
 import ./grouping { Groups }
 import ./scoring { swaps_of }
@@ -13,12 +14,17 @@ pub data Found { order: List<Size>, lower_bound: Int }
 pub fn best_order(shop: Workshop, effort: Size, seed: Int) -> Found {
   listed = shop.listed_order()
   listed_swaps = swaps_of(shop, listed)
-  var lower_bound = bounds.by_tool_count(shop)
-  if effort == 0 or listed_swaps == lower_bound { return Found { order: listed, lower_bound } }
+  least = bounds.by_tool_count(shop)
+  if effort == 0 or listed_swaps == least { return Found { order: listed, lower_bound: least } }
 
   groups = Groups.new(shop)
-  lower_bound = max(lower_bound, bounds.by_neighbors(shop, groups.leaders))
-  best = annealing.improve(shop, greedy.order(shop, groups.leaders), lower_bound, effort, seed)
+  known = max(least, bounds.by_neighbors(shop, groups.leaders))
+  exact = exhaustive.raise_bound(shop, groups.leaders, known, effort / 2)
+  best = exact.best else {
+    start = greedy.order(shop, groups.leaders)
+    annealing.improve(shop, start, exact.lower_bound, effort / 2, seed)
+  }
+
   order = if swaps_of(shop, best) < listed_swaps { groups.expand(shop, best) } else { listed }
-  Found { order, lower_bound }
+  Found { order, lower_bound: exact.lower_bound }
 }

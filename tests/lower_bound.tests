@@ -12,6 +12,24 @@ test "no order has fewer swaps than the lower bound" (needs: FewJobs, has_spare_
   }
 }
 
+test "a short list gets a best order, and a bound that says so" (
+  needs: FewJobs,
+  has_spare_place: Bool,
+) {
+  places = model.smallest_rack(needs) + Int(has_spare_place)
+  plan = rack.plan(model.jobs_needing(needs), places)
+  expect plan.swaps == model.fewest_swaps_in_any_order(needs, places)
+  expect plan.lower_bound == plan.swaps
+}
+
+test "trying every order closes the gap that the quick bounds leave" {
+  jobs = model.random_jobs(each(0..4), 10, 16, 3, 6)
+  quick = rack.plan(jobs, 7, Options { effort: 1 })
+  plan = rack.plan(jobs, 7)
+  expect quick.lower_bound < plan.lower_bound and plan.lower_bound == plan.swaps
+  expect model.follow(jobs, 7, plan.steps) == plan.swaps
+}
+
 test "each tool beyond the rack's size costs a swap" {
   expect rack.plan(jobs_of("ab cd ef ab"), 3, Options { effort: 0 }).lower_bound == 3
 }

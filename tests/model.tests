@@ -69,11 +69,11 @@ pub fn fewest_swaps_in_any_order(needs: [Tools], places: Size) -> Int {
   orders_of(needs).map(order => fewest_swaps_in_order(order, places)).min() else panic("no order")
 }
 
-fn orders_of(needs: [Tools]) -> List<List<Tools>> {
-  if needs.is_empty() { return [[]] }
-  var orders = List<List<Tools>>()
-  for shorter in orders_of(needs[1..]) {
-    for at in 0..=shorter.size { orders.push(shorter[..at] + needs[..1] + shorter[at..]) }
+pub fn orders_of<T: Copy + Owned>(items: [T]) -> List<List<T>> {
+  if items.is_empty() { return [[]] }
+  var orders = List<List<T>>()
+  for shorter in orders_of(items[1..]) {
+    for at in 0..=shorter.size { orders.push(shorter[..at] + items[..1] + shorter[at..]) }
   }
 
   orders

@@ -1,0 +1,68 @@
+// Raises the lower bound by trying every order, and giving up on each as soon as it's too costly.
+//
+// It begins with the largest job and adds the others one at a time. Leaving jobs out never
+// adds swaps, so whatever it has reached when its effort runs out is a bound for them all. If it
+// gets through every job, it has found a best order.
+
+import ./scoring { Score, Scorer }
+import ./tool_set { ToolSet }
+import ./workshop { Workshop }
+
+// Each call of `finish` takes about as long as this many units of work, besides the sets it reads.
+const call_overhead = 10
+
+pub data Outcome { lower_bound: Int, best: List<Size>? }
+
+type Verdict = within_target | impossible | out_of_effort
+
+// The beginning of an order, and its scores.
+type Attempt { done: List<Size>, scores: List<Score>, scorer: Scorer, effort: Size }
+
+pub fn raise_bound(shop: Workshop, largest_first: [Size], known: Int, effort: Size) -> Outcome {
+  var attempt = Attempt { done: [], scores: [], scorer: Scorer.new(shop), effort }
+  var lower_bound = known
+  for count in 1..=largest_first.size {
+    loop {
+      attempt.done.clear()
+      attempt.scores.clear()
+      match attempt.finish(shop, largest_first[..count], lower_bound) {
+        :within_target => break
+        :impossible => lower_bound += 1
+        :out_of_effort => return Outcome { lower_bound, best: none }
+      }
+    }
+  }
+
+  Outcome { lower_bound, best: attempt.done }
+}
+
+// Tries to do the jobs that are left with at most `target` swaps in all. If it can, `done` ends up
+// as that order.
+simd fn Attempt.finish(edit self, shop: Workshop, left: [Size], target: Int) -> Verdict {
+  decreases left.size
+
+  if @scorer.work >= @effort { return :out_of_effort }
+  @scorer.count_work(shop, left.size + call_overhead)
+
+  // In any order, the jobs that are left cost at least as much as one job with all their tools.
+  least = @scorer.score_next(shop, @done, @scores, tools_of(shop, left))
+  if least.swaps > target { return :impossible }
+  if left.is_empty() { return :within_target }
+
+  for at, job in left {
+    @scores.push(@scorer.score_next(shop, @done, @scores, shop.needs[job]))
+    @done.push(job)
+    verdict = @finish(shop, left[..at] + left[at + 1..], target)
+    if verdict is not :impossible { return verdict }
+    @scores.truncate(@scores.size - 1)
+    @done.truncate(@done.size - 1)
+  }
+
+  :impossible
+}
+
+inline fn tools_of(shop: Workshop, jobs: [Size]) -> ToolSet {
+  var tools = shop.no_tools()
+  for job in jobs { tools.add_all(shop.needs[job]) }
+  tools
+}
