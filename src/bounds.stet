@@ -1,19 +1,45 @@
 // Lower bounds on the swaps of every order, which are quick to work out.
 
+part proofs/bounds
+
+import ./proofs/rivals { is_lower_bound, run_size, swaps_by, turn_of }
+import ./rules { Step, swaps_in }
 import ./workshop { Workshop }
 
 // Each tool has to be loaded at least once, and only the first few find an empty place.
-pub fn by_tool_count(shop: Workshop) -> Int { max(shop.tool_count - shop.places, 0) }
+pub fn by_tool_count(shop: Workshop) -> Int {
+  claim result >= 0 and is_lower_bound(result, shop)
+
+  prove every rival: List<Step> {
+    if rivals.works(rival, shop) { swaps_in(rival) >= shop.tools.size - shop.places }
+  } by {
+    rivals.all_tools_force_swaps(rival, shop)
+  }
+
+  max(shop.tools.size - shop.places, 0)
+}
 
 // Each job but the first comes after some other, and costs at least what its cheapest neighbor
 // would. One small job is a cheap neighbor for all the rest, and leaving jobs out never adds swaps,
 // so this also tries it without the smaller ones.
 pub fn by_neighbors(shop: Workshop, largest_first: [Size]) -> Int {
+  proved require shop.has_jobs(largest_first)
+  claim is_lower_bound(result, shop)
+
   var bound = 0, count = largest_first.size
   while count >= 2 {
+    invariant is_lower_bound(bound, shop)
+
     jobs = largest_first[..count]
     costs = List.filled_by(count, at => cheapest_neighbor(shop, jobs, at))
-    bound = max(bound, costs.sum() - (costs.max() else panic("there are two jobs or more")))
+    highest = costs.max() else panic("there are two jobs or more")
+    prove every rival: List<Step> {
+      if rivals.works(rival, shop) { swaps_in(rival) >= costs.sum() - highest }
+    } by {
+      neighbors_force_swaps(rival, jobs, costs, shop)
+    }
+
+    bound = max(bound, costs.sum() - highest)
     count = count * 3 / 4
   }
 
@@ -22,11 +48,23 @@ pub fn by_neighbors(shop: Workshop, largest_first: [Size]) -> Int {
 
 // Returns the fewest swaps that it takes to get to the job at this position from any of the others.
 simd fn cheapest_neighbor(shop: Workshop, jobs: [Size], at: Size) -> Int {
-  var fewest = shop.tool_count, pair = shop.no_tools()
+  proved require shop.has_jobs(jobs) and at < jobs.size
+  claim is_least_cost(result, at, jobs, shop)
+
+  var fewest = shop.tools.size, pair = shop.no_tools()
   for other_at, other in jobs {
+    invariant every earlier in 0..other_at {
+      earlier == at or fewest <= pair_size(jobs[earlier], jobs[at], shop)
+    }
+
     if other_at == at { continue }
     pair.copy_from(shop.needs[jobs[at]])
     fewest = min(fewest, pair.add_all(shop.needs[other]))
+    proof count_same(
+      range_list(0, pair.capacity()),
+      tool => pair.has(tool),
+      tool => rivals.is_in_run(tool, [other], shop.needs[jobs[at]], shop),
+    )
     if fewest <= shop.places { return 0 }
   }
 

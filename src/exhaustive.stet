@@ -52,6 +52,8 @@ simd fn Attempt.finish(edit self, shop: Workshop, left: [Size], target: Int) -> 
   for at, job in left {
     @scores.push(@scorer.score_next(shop, @done, @scores, shop.needs[job]))
     @done.push(job)
+
+    // allow(deep-input): getting n jobs deep takes over n^3 / 6 work, so the effort keeps it shallow.
     verdict = @finish(shop, left[..at] + left[at + 1..], target)
     if verdict is not :impossible { return verdict }
     @scores.truncate(@scores.size - 1)

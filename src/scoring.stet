@@ -25,7 +25,7 @@ pub fn Scorer.new(shop: Workshop) -> Scorer { Scorer { run: shop.no_tools() } }
 
 // A unit of work is reading one job's set of tools, or 256 tools' worth of a larger set.
 pub fn Scorer.count_work(edit self, shop: Workshop, sets: Size) {
-  @work += sets * (1 + shop.tool_count / 256)
+  @work += sets * (1 + shop.tools.size / 256)
 }
 
 // Scores doing the jobs in `done`, which has these scores, and then using the tools in `next`.

@@ -1,36 +1,74 @@
 // The jobs and the rack in the form that the searches use, with a number for each tool.
 
-import ./rules { Job }
+import ./rules { Job, has_no_repeats }
 import ./tool_set { ToolSet }
 
 pub type Workshop {
   pub readonly places: Size,
-  pub readonly tool_count: Size,
+  // A tool's number is its position here.
+  pub readonly tools: List<Text>,
   // The tools that each job needs.
   pub readonly needs: List<ToolSet>,
+  pub readonly jobs: ProofOnly<List<Job>>,
 }
-
-pub fn Workshop.new(jobs: [Job], places: Size) -> Workshop {
-  var numbers = Map<Text, Size>()
-  for job in jobs {
-    for tool in job.tools {
-      if not numbers.has(tool) { numbers[tool] = numbers.size }
+  // No tool has two numbers, and no need is made up. That's all that a lower bound relies on.
+  claim @needs.size == @jobs.size and has_no_repeats(@tools)
+  claim every tool in @tools { @jobs.any(job => job.tools.has(tool)) }
+  claim every job, set in @needs {
+    every number: Int {
+      if set.has(number) {
+        number < @tools.size and @jobs[job].tools.has(@tools[number])
+      }
     }
   }
 
-  needs = jobs.map(job => numbered(job.tools, numbers))
-  Workshop { places, tool_count: numbers.size, needs }
+pub fn Workshop.new(jobs: [Job], places: Size) -> Workshop {
+  claim result.places == places and result.jobs == jobs
+
+  tools = Set.of(jobs.flat_map(job => job.tools)).keys()
+  numbers = numbers_of(tools)
+  Workshop {
+    places,
+    tools,
+    needs: jobs.map(job => numbered(job.tools, numbers)),
+    jobs: proof_only(jobs),
+  }
 }
 
 pub fn Workshop.listed_order(self) -> List<Size> { List.filled_by(@needs.size, job => Size(job)) }
 
-pub fn Workshop.no_tools(self) -> ToolSet { ToolSet.empty(@tool_count) }
+pub fn Workshop.no_tools(self) -> ToolSet { ToolSet.empty(@tools.size) }
+
+fn numbers_of(tools: [Text]) -> Map<Text, Size> {
+  claim every tool, number in result { tools.get(number) == tool }
+
+  var numbers = Map<Text, Size>()
+  for number, tool in tools { numbers[tool] = number }
+  numbers
+}
 
 fn numbered(tools: [Text], numbers: Map<Text, Size>) -> ToolSet {
+  claim every number: Int {
+    if result.has(number) {
+      tools.any(tool => numbers.get(tool) is some(found) and found == number)
+    }
+  }
+
   var set = ToolSet.empty(numbers.size)
   for tool in tools {
+    invariant every number: Int {
+      if set.has(number) {
+        tools.any(each => numbers.get(each) is some(found) and found == number)
+      }
+    }
+
     set.add(numbers.get(tool) else panic("every tool has a number"))
   }
 
   set
+}
+
+// Whether these are positions in the list of jobs.
+pub spec fn Workshop.has_jobs(self, jobs: [Size]) -> Bool {
+  every job in jobs { job < @needs.size }
 }

@@ -1,0 +1,45 @@
+part of bounds
+
+spec fn pair_size(job: Size, next: Size, shop: Workshop) -> Int {
+  if next < shop.needs.size { run_size([job], shop.needs[next], shop) } else { 0 }
+}
+
+// Getting to the job at this position from any of the others takes at least `cost` swaps.
+spec fn is_least_cost(cost: Int, at: Int, jobs: [Size], shop: Workshop) -> Bool {
+  0 <= at < jobs.size and every other_at, other in jobs {
+    other_at == at or cost <= max(pair_size(other, jobs[at], shop) - shop.places, 0)
+  }
+}
+
+// From the first of these jobs on, the rival pays the cost of each of the others.
+proof fn neighbors_force_swaps(rival: [Step], jobs: [Size], costs: [Int], shop: Workshop) {
+  require rivals.works(rival, shop), shop.has_jobs(jobs), costs.size == jobs.size > 0
+  require every at, cost in costs { is_least_cost(cost, at, jobs, shop) }
+  decreases jobs.size
+  claim swaps_in(rival) - swaps_by(jobs[rivals.earliest(jobs, rival)], rival)
+    >= costs.sum() - costs[rivals.earliest(jobs, rival)]
+
+  if jobs.size > 1 {
+    spec first_at = rivals.earliest(jobs, rival)
+    spec rest = jobs.without(first_at)
+    spec second_at = rivals.earliest(rest, rival)
+    spec (first, second) = (jobs[first_at], rest[second_at])
+    prove every at, cost in costs.without(first_at) { is_least_cost(cost, at, rest, shop) } by {
+      prove is_least_cost(cost, if at < first_at { at } else { at + 1 }, jobs, shop)
+    }
+
+    neighbors_force_swaps(rival, rest, costs.without(first_at), shop)
+    prove costs.without(first_at)[second_at] <= max(pair_size(first, second, shop) - shop.places, 0)
+    rivals.does_every_job(rival, second, shop)
+    rivals.swaps_only_grow(rival, turn_of(first, rival), turn_of(second, rival))
+    rivals.run_size_forces_swaps(
+      rival,
+      [first],
+      [second],
+      shop.needs[second],
+      turn_of(first, rival),
+      turn_of(second, rival),
+      shop,
+    )
+  }
+}
