@@ -61,6 +61,15 @@ pub fn plan(jobs: [Job], places: Size, options: Options = Options {}) -> Plan fa
     }
   }
 
+  // No way to do the jobs, in any order, has fewer swaps than the lower bound.
+  claim every rival: List<Step> {
+    if succeeds and rules.is_workable(rival, jobs, places) {
+      result.lower_bound <= rules.swaps_in(rival)
+    }
+  }
+
+  claim if succeeds { 0 <= result.lower_bound <= result.swaps }
+
   oversized = oversized_jobs(jobs, places)
   if not oversized.is_empty() { fail TooManyTools { places, jobs: oversized } }
 

@@ -4,6 +4,12 @@
 // adds swaps, so whatever it has reached when its effort runs out is a bound for them all. If it
 // gets through every job, it has found a best order.
 
+part proofs/exhaustive
+
+import ./proofs/rivals {
+  earliest, is_lower_bound, is_needed_by, swaps_by, swaps_through, turn_of, works,
+}
+import ./rules { Step, swaps_in }
 import ./scoring { Score, Scorer }
 import ./tool_set { ToolSet }
 import ./workshop { Workshop }
@@ -19,10 +25,17 @@ type Verdict = within_target | impossible | out_of_effort
 type Attempt { done: List<Size>, scores: List<Score>, scorer: Scorer, effort: Size }
 
 pub fn raise_bound(shop: Workshop, largest_first: [Size], known: Int, effort: Size) -> Outcome {
+  proved require shop.has_jobs(largest_first) and is_lower_bound(known, shop)
+  claim result.lower_bound >= known and is_lower_bound(result.lower_bound, shop)
+
   var attempt = Attempt { done: [], scores: [], scorer: Scorer.new(shop), effort }
   var lower_bound = known
   for count in 1..=largest_first.size {
+    invariant lower_bound >= known and is_lower_bound(lower_bound, shop)
+
     loop {
+      invariant lower_bound >= known and is_lower_bound(lower_bound, shop)
+
       attempt.done.clear()
       attempt.scores.clear()
       match attempt.finish(shop, largest_first[..count], lower_bound) {
@@ -39,18 +52,28 @@ pub fn raise_bound(shop: Workshop, largest_first: [Size], known: Int, effort: Si
 // Tries to do the jobs that are left with at most `target` swaps in all. If it can, `done` ends up
 // as that order.
 simd fn Attempt.finish(edit self, shop: Workshop, left: [Size], target: Int) -> Verdict {
+  proved require shop.has_jobs(@done) and shop.has_jobs(left) and @scores.size == @done.size
   decreases left.size
+  claim if result is :impossible {
+    @done == old @done and @scores == old @scores and rules_out(@done, @scores, left, target, shop)
+  }
 
   if @scorer.work >= @effort { return :out_of_effort }
   @scorer.count_work(shop, left.size + call_overhead)
 
   // In any order, the jobs that are left cost at least as much as one job with all their tools.
-  least = @scorer.score_next(shop, @done, @scores, tools_of(shop, left))
+  tools = tools_of(shop, left)
+  least = @scorer.score_next(shop, @done, @scores, tools)
+  proof every_finish_costs(least, @done, @scores, left, tools, shop)
   if least.swaps > target { return :impossible }
   if left.is_empty() { return :within_target }
 
   for at, job in left {
-    @scores.push(@scorer.score_next(shop, @done, @scores, shop.needs[job]))
+    invariant @done == old @done and @scores == old @scores
+    invariant rules_out_first(at, @done, @scores, left, target, shop)
+
+    score = @scorer.score_next(shop, @done, @scores, shop.needs[job])
+    @scores.push(score)
     @done.push(job)
 
     // allow(deep-input): getting n jobs deep takes over n^3 / 6 work, so the effort keeps it shallow.
@@ -58,13 +81,25 @@ simd fn Attempt.finish(edit self, shop: Workshop, left: [Size], target: Int) -> 
     if verdict is not :impossible { return verdict }
     @scores.truncate(@scores.size - 1)
     @done.truncate(@done.size - 1)
+    proof one_more_is_ruled_out(at, score, @done, @scores, left, target, shop)
   }
 
   :impossible
 }
 
 inline fn tools_of(shop: Workshop, jobs: [Size]) -> ToolSet {
+  claim every tool: Int {
+    if result.has(tool) { is_needed_by(tool, jobs, shop) }
+  }
+
   var tools = shop.no_tools()
-  for job in jobs { tools.add_all(shop.needs[job]) }
+  for job in jobs {
+    invariant every tool: Int {
+      if tools.has(tool) { is_needed_by(tool, jobs, shop) }
+    }
+
+    tools.add_all(shop.needs[job])
+  }
+
   tools
 }

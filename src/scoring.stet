@@ -4,6 +4,7 @@
 // order into runs, so that each begins with the last job of the one before, and those costs add up.
 // The costliest way to cut it gives exactly the swaps of keeping the tools needed soonest.
 
+import ./proofs/rivals { is_in_run, run_size }
 import ./tool_set { ToolSet }
 import ./workshop { Workshop }
 
@@ -37,13 +38,25 @@ pub inline fn Scorer.score_next(
   next: ToolSet,
 ) -> Score {
   require scores.size == done.size
+  claim is_forced(result, done, scores, next, shop)
 
   previous = scores.last() else return Score {}
   @count_work(shop, done.size - previous.run_start + 1)
   @run.copy_from(next)
   var most = -1, run_start = previous.run_start
   for first in reverse previous.run_start..done.size {
+    invariant @run.capacity() == next.capacity()
+    invariant every tool: Int { @run.has(tool) == is_in_run(tool, done[first..], next, shop) }
+    invariant most == -1
+      or run_start < done.size
+        and most == scores[run_start].swaps + run_size(done[run_start..], next, shop)
+
     total = scores[first].swaps + @run.add_all(shop.needs[done[first]])
+    proof count_same(
+      range_list(0, next.capacity()),
+      tool => @run.has(tool),
+      tool => is_in_run(tool, done[first..], next, shop),
+    )
     if total > most { (most, run_start) = (total, first) }
   }
 
@@ -62,4 +75,19 @@ pub fn scores_of(shop: Workshop, order: [Size]) -> List<Score> {
 
 pub fn swaps_of(shop: Workshop, order: [Size]) -> Int {
   scores_of(shop, order).last()?.swaps else 0
+}
+
+// The score adds no swaps, or else it's the cost of a run on top of the score where that begins.
+pub spec fn is_forced(
+  score: Score,
+  done: [Size],
+  scores: [Score],
+  next: ToolSet,
+  shop: Workshop,
+) -> Bool {
+  first = score.run_start
+  score.swaps <= 0
+    or (scores.last() is some(previous) and score.swaps == previous.swaps)
+    or (first < done.size == scores.size
+      and score.swaps == scores[first].swaps + run_size(done[first..], next, shop) - shop.places)
 }

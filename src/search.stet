@@ -5,6 +5,7 @@ import ./bounds
 import ./exhaustive
 import ./greedy
 import ./grouping { Groups }
+import ./proofs/rivals { is_lower_bound }
 import ./scoring { swaps_of }
 import ./workshop { Workshop }
 
@@ -12,6 +13,9 @@ pub data Found { order: List<Size>, lower_bound: Int }
 
 // Keeps the listed order unless it finds a better one.
 pub fn best_order(shop: Workshop, effort: Size, seed: Int) -> Found {
+  claim is_permutation(result.order, shop.listed_order())
+  claim result.lower_bound >= 0 and is_lower_bound(result.lower_bound, shop)
+
   listed = shop.listed_order()
   listed_swaps = swaps_of(shop, listed)
   least = bounds.by_tool_count(shop)
