@@ -70,6 +70,13 @@ pub fn plan(jobs: [Job], places: Size, options: Options = Options {}) -> Plan fa
 
   claim if succeeds { 0 <= result.lower_bound <= result.swaps }
 
+  // With no effort, the jobs stay as they're listed. With any effort, the search comes to an end.
+  claim if succeeds and options.effort == 0 {
+    every turn, step in result.steps { step.job == turn }
+  }
+
+  claim terminates
+
   oversized = oversized_jobs(jobs, places)
   if not oversized.is_empty() { fail TooManyTools { places, jobs: oversized } }
 

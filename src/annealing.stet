@@ -10,6 +10,9 @@ import ./workshop { Workshop }
 const first_temperature = 0.35
 const last_temperature = 0.08
 
+// Choosing and making a move takes about as long as this many units of work.
+const move_overhead = 5
+
 // A rearrangement of the turns in `from..to`.
 data Move { from: Size, to: Size, kind: Kind }
 type Kind = reverse_all | swap_ends | rotate(Size)
@@ -25,6 +28,8 @@ pub fn improve(shop: Workshop, start: [Size], target: Int, effort: Size, seed: I
   var walk = Walk.new(shop, start), rng = random.new(seed)
   var best = copy start, fewest = walk.swaps()
   while walk.scorer.work < effort and fewest > target {
+    decreases effort - walk.scorer.work
+
     progress = F64(walk.scorer.work) / F64(effort)
     temperature = first_temperature + (last_temperature - first_temperature) * progress
     tolerance = -temperature * (1.0 - rng.float()).ln()
@@ -69,6 +74,9 @@ fn Walk.swaps(self) -> Int { @current.scores[@current.scores.size - 1].swaps }
 
 // Keeps the move if it adds no more swaps than the tolerance.
 fn Walk.try_move(edit self, shop: Workshop, move: Move, tolerance: F64) {
+  claim @scorer.work > old @scorer.work
+
+  @scorer.count_work(shop, move_overhead)
   move.apply(edit @trial.order)
   end = @rescore(shop, move)
   added = @trial.scores[end - 1].swaps - @current.scores[end - 1].swaps
@@ -84,6 +92,8 @@ fn Walk.try_move(edit self, shop: Workshop, move: Move, tolerance: F64) {
 // the runs that still matter are past the move, and their scores are all off by the same amount,
 // since every later score is then off by that amount too.
 simd fn Walk.rescore(edit self, shop: Workshop, move: Move) -> Size {
+  claim @scorer.work >= old @scorer.work
+
   var added = 0, steady_from = move.to
   for turn in move.from..@trial.order.size {
     next = shop.needs[@trial.order[turn]]

@@ -35,6 +35,7 @@ pub fn raise_bound(shop: Workshop, largest_first: [Size], known: Int, effort: Si
 
     loop {
       invariant lower_bound >= known and is_lower_bound(lower_bound, shop)
+      decreases max(attempt.effort - attempt.scorer.work, 0)
 
       attempt.done.clear()
       attempt.scores.clear()
@@ -54,6 +55,8 @@ pub fn raise_bound(shop: Workshop, largest_first: [Size], known: Int, effort: Si
 simd fn Attempt.finish(edit self, shop: Workshop, left: [Size], target: Int) -> Verdict {
   proved require shop.has_jobs(@done) and shop.has_jobs(left) and @scores.size == @done.size
   decreases left.size
+  claim @effort == old @effort
+  claim result is :out_of_effort or old @scorer.work < min(@scorer.work, @effort)
   claim if result is :impossible {
     @done == old @done and @scores == old @scores and rules_out(@done, @scores, left, target, shop)
   }
@@ -69,6 +72,7 @@ simd fn Attempt.finish(edit self, shop: Workshop, left: [Size], target: Int) -> 
   if left.is_empty() { return :within_target }
 
   for at, job in left {
+    invariant @effort == old @effort and @scorer.work > old @scorer.work
     invariant @done == old @done and @scores == old @scores
     invariant rules_out_first(at, @done, @scores, left, target, shop)
 

@@ -26,6 +26,8 @@ pub fn Scorer.new(shop: Workshop) -> Scorer { Scorer { run: shop.no_tools() } }
 
 // A unit of work is reading one job's set of tools, or 256 tools' worth of a larger set.
 pub fn Scorer.count_work(edit self, shop: Workshop, sets: Size) {
+  claim @work >= old @work + sets and @run == old @run
+
   @work += sets * (1 + shop.tools.size / 256)
 }
 
@@ -39,6 +41,7 @@ pub inline fn Scorer.score_next(
 ) -> Score {
   require scores.size == done.size
   claim is_forced(result, done, scores, next, shop)
+  claim @work >= old @work
 
   previous = scores.last() else return Score {}
   @count_work(shop, done.size - previous.run_start + 1)

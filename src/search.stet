@@ -14,6 +14,7 @@ pub data Found { order: List<Size>, lower_bound: Int }
 // Keeps the listed order unless it finds a better one.
 pub fn best_order(shop: Workshop, effort: Size, seed: Int) -> Found {
   claim is_permutation(result.order, shop.listed_order())
+  claim if effort == 0 { result.order == shop.listed_order() }
   claim result.lower_bound >= 0 and is_lower_bound(result.lower_bound, shop)
 
   listed = shop.listed_order()
