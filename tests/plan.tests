@@ -29,10 +29,13 @@ test "the steps can be followed, and no others have fewer swaps" (needs: ManyJob
   }
 }
 
-test "the order is never worse than the one that was listed" (needs: ManyJobs) {
+test "the order only differs from the listed one if it's better" (needs: ManyJobs) {
   jobs = model.jobs_needing(needs)
   for places in model.smallest_rack(needs)..=6 {
-    expect rack.plan(jobs, places, brief).swaps <= model.fewest_swaps_in_order(needs, places)
+    plan = rack.plan(jobs, places, brief)
+    listed_swaps = model.fewest_swaps_in_order(needs, places)
+    expect plan.swaps <= listed_swaps
+    expect plan.swaps < listed_swaps or plan.order().is_sorted()
   }
 }
 
