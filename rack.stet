@@ -90,8 +90,6 @@ fn oversized_jobs(jobs: [Job], places: Size) -> List<Oversized> {
 
   var oversized = List<Oversized>()
   for index, job in jobs {
-    invariant names_oversized(oversized, jobs[..index], places)
-
     tool_count = job.tool_count()
     if tool_count > places {
       oversized.push(Oversized { job: index, name: job.name, tool_count })

@@ -28,8 +28,6 @@ pub fn by_neighbors(shop: Workshop, largest_first: [Size]) -> Int {
 
   var bound = 0, count = largest_first.size
   while count >= 2 {
-    invariant is_lower_bound(bound, shop)
-
     jobs = largest_first[..count]
     costs = List.filled_by(count, at => cheapest_neighbor(shop, jobs, at))
     highest = costs.max() else panic("there are two jobs or more")

@@ -34,7 +34,6 @@ pub fn raise_bound(shop: Workshop, largest_first: [Size], known: Int, effort: Si
     invariant lower_bound >= known and is_lower_bound(lower_bound, shop)
 
     loop {
-      invariant lower_bound >= known and is_lower_bound(lower_bound, shop)
       decreases max(attempt.effort - attempt.scorer.work, 0)
 
       attempt.done.clear()
@@ -73,7 +72,6 @@ simd fn Attempt.finish(edit self, shop: Workshop, left: [Size], target: Int) -> 
 
   for at, job in left {
     invariant @effort == old @effort and @scorer.work > old @scorer.work
-    invariant @done == old @done and @scores == old @scores
     invariant rules_out_first(at, @done, @scores, left, target, shop)
 
     score = @scorer.score_next(shop, @done, @scores, shop.needs[job])
@@ -97,13 +95,7 @@ inline fn tools_of(shop: Workshop, jobs: [Size]) -> ToolSet {
   }
 
   var tools = shop.no_tools()
-  for job in jobs {
-    invariant every tool: Int {
-      if tools.has(tool) { is_needed_by(tool, jobs, shop) }
-    }
-
-    tools.add_all(shop.needs[job])
-  }
+  for job in jobs { tools.add_all(shop.needs[job]) }
 
   tools
 }

@@ -48,7 +48,6 @@ pub inline fn Scorer.score_next(
   @run.copy_from(next)
   var most = -1, run_start = previous.run_start
   for first in reverse previous.run_start..done.size {
-    invariant @run.capacity() == next.capacity()
     invariant every tool: Int { @run.has(tool) == is_in_run(tool, done[first..], next, shop) }
     invariant most == -1
       or run_start < done.size

@@ -23,11 +23,11 @@ pub fn steps_for(jobs: [Job], order: [Size], places: Size) -> List<Step> {
   for turn in 0..order.size {
     invariant steps.size == turn and every earlier, step in steps { step.job == order[earlier] }
     invariant rack == rack_after(steps) and has_no_repeats(rack) and rack.size <= places
+
+    // This is all that `stays_ahead` needs to know about how the steps were chosen.
     invariant all_work(steps, jobs, places) and all_keep_soonest(steps, jobs, order, places)
 
     step = step_at(turn, rack, jobs, order, places, uses)
-    proof one_more_works(steps, step, jobs, places)
-    proof one_more_keeps_soonest(steps, step, jobs, order, places)
     rack = without(rack, step.unload) + step.load
     steps.push(step)
   }
@@ -63,6 +63,8 @@ fn step_at(
   load = without(needed, rack)
   unload = needed_last(rack, max(rack.size + load.size - places, 0), uses, turn)
   step = Step { job: order[turn], unload, load }
+
+  // The job loses none of its tools, since that would take a full rack of others that it needs too.
   proof {
     prove has_no_repeats(needed)
     prove every tool in needed { jobs[order[turn]].tools.has(tool) }

@@ -49,9 +49,6 @@ pub proof fn next_use_is_first(
   claim uses.next_use(tool, from) == order.size
     or is_needed(tool, uses.next_use(tool, from), jobs, order)
   claim every turn in from..uses.next_use(tool, from) { not is_needed(tool, turn, jobs, order) }
-
-  prove lists_turns(turns_of(uses.turns, tool), tool, order.size, jobs, order)
-  prove turns_of(uses.turns, tool).is_partitioned(turn => turn < from)
 }
 
 pub spec fn Timetable.is_for(self, jobs: [Job], order: [Size]) -> Bool {

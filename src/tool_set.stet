@@ -33,7 +33,6 @@ pub inline fn ToolSet.add_all(edit self, other: ToolSet) -> ignorable Int {
 
   var count = 0
   for at in 0..@words.size {
-    invariant @words.size == other.words.size
     invariant every i in 0..@words.size {
       @words[i] == if i < at { (old @words)[i] | other.words[i] } else { (old @words)[i] }
     }
@@ -89,11 +88,8 @@ proof fn bits_are_counted(set: ToolSet, at: Int, bits: Int) {
     == range_list(0, 64 * at).count(tool => set.has(tool)) + ones_below(set.words[at], bits)
   claim ones_below(set.words[at], 64) == set.words[at].count_ones()
 
-  all_ones_are_below(set.words[at])
   if bits > 0 { bits_are_counted(set, at, bits - 1) }
 }
-
-proof fn all_ones_are_below(word: u64) { claim word.count_ones() == ones_below(word, 64) }
 
 spec fn ones_below(word: u64, bits: Int) -> Int {
   if bits <= 0 or bits > 64 {

@@ -56,12 +56,6 @@ fn numbered(tools: [Text], numbers: Map<Text, Size>) -> ToolSet {
 
   var set = ToolSet.empty(numbers.size)
   for tool in tools {
-    invariant every number: Int {
-      if set.has(number) {
-        tools.any(each => numbers.get(each) is some(found) and found == number)
-      }
-    }
-
     set.add(numbers.get(tool) else panic("every tool has a number"))
   }
 

@@ -24,13 +24,9 @@ proof fn neighbors_force_swaps(rival: [Step], jobs: [Size], costs: [Int], shop: 
     spec rest = jobs.without(first_at)
     spec second_at = rivals.earliest(rest, rival)
     spec (first, second) = (jobs[first_at], rest[second_at])
-    prove every at, cost in costs.without(first_at) { is_least_cost(cost, at, rest, shop) } by {
-      prove is_least_cost(cost, if at < first_at { at } else { at + 1 }, jobs, shop)
-    }
 
     neighbors_force_swaps(rival, rest, costs.without(first_at), shop)
     prove costs.without(first_at)[second_at] <= max(pair_size(first, second, shop) - shop.places, 0)
-    rivals.does_every_job(rival, second, shop)
     rivals.swaps_only_grow(rival, turn_of(first, rival), turn_of(second, rival))
     rivals.run_size_forces_swaps(
       rival,

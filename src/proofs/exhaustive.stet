@@ -64,9 +64,6 @@ proof fn rival_pays(
   claim score.swaps <= swaps_through(last, rival)
 
   spec first = score.run_start
-  if done.size > 0 {
-    rivals.swaps_only_grow(rival, turn_of(done[done.size - 1], rival), last)
-  }
 
   if first < done.size {
     rivals.run_size_forces_swaps(
@@ -103,10 +100,6 @@ proof fn every_finish_costs(
       swaps_in(rival) >= score.swaps
     }
   } by {
-    prove every job in done + left { turn_of(job, rival) < rival.size } by {
-      rivals.does_every_job(rival, job, shop)
-    }
-
     rival_pays(rival, score, done, scores, left, tools, rival.size - 1, shop)
   }
 }
@@ -134,8 +127,9 @@ proof fn one_more_is_ruled_out(
       swaps_in(rival) > target
     }
   } by {
-    rivals.does_every_job(rival, job, shop)
     rival_pays(rival, score, done, scores, [job], shop.needs[job], turn_of(job, rival), shop)
+
+    // So it's one of the rivals that the deeper call ruled out.
     prove begins_with(rival, done + [job], scores + [score], left[..at] + left[at + 1..])
   }
 }

@@ -62,7 +62,6 @@ pub proof fn does_every_job(rival: [Step], job: Size, shop: Workshop) {
   claim turn_of(job, rival) < rival.size and rival[turn_of(job, rival)].job == job
 
   pigeonhole_in_range(rival, step => step.job, 0, rival.size)
-  unfold turn_of(job, rival)
 }
 
 pub proof fn swaps_only_grow(rival: [Step], first: Int, last: Int) {
@@ -76,12 +75,6 @@ pub proof fn all_tools_force_swaps(rival: [Step], shop: Workshop) {
 
   spec order = rival.map(step => step.job)
   pigeonhole_in_range(rival, step => step.job, 0, rival.size)
-  prove every tool in shop.tools { is_needed_in(tool, 0, rival.size, shop.jobs, order) } by {
-    if shop.jobs.find_where(job => job.tools.has(tool)) is some(job) {
-      does_every_job(rival, Size(job), shop)
-      prove is_needed(tool, turn_of(Size(job), rival), shop.jobs, order)
-    }
-  }
 
   if rival.size > 0 {
     runs.run_forces_swaps(rival, shop.tools, 0, rival.size - 1, shop.jobs, order, shop.places)
@@ -120,7 +113,6 @@ pub proof fn run_size_forces_swaps(
   } by {
     if (run + later).first_where(job => shop.needs[job].has(tool)) is some(job) {
       does_every_job(rival, job, shop)
-      prove is_needed(shop.tools[tool], turn_of(job, rival), shop.jobs, order)
     }
   }
 

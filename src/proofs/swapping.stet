@@ -1,13 +1,5 @@
 part of swapping
 
-proof fn one_more_works(steps: [Step], step: Step, jobs: [Job], places: Int) {
-  require all_work(steps, jobs, places), step.works_on(rack_after(steps), jobs, places)
-  claim all_work(steps + [step], jobs, places)
-  claim rack_after(steps + [step]) == step.applied_to(rack_after(steps))
-
-  prove every turn in 0..=steps.size { (steps + [step])[..turn] == steps[..turn] }
-}
-
 // What a step does to the rack's size and contents.
 proof fn applying(step: Step, rack: [Text]) {
   require has_no_repeats(rack), has_no_repeats(step.unload), has_no_repeats(step.load)
@@ -48,20 +40,6 @@ spec fn all_keep_soonest(steps: [Step], jobs: [Job], order: [Size], places: Int)
   }
 }
 
-proof fn one_more_keeps_soonest(
-  steps: [Step],
-  step: Step,
-  jobs: [Job],
-  order: [Size],
-  places: Int,
-) {
-  require all_keep_soonest(steps, jobs, order, places)
-  require keeps_soonest(step, rack_after(steps), steps.size, jobs, order, places)
-  claim all_keep_soonest(steps + [step], jobs, order, places)
-
-  prove every turn in 0..=steps.size { (steps + [step])[..turn] == steps[..turn] }
-}
-
 proof fn rack_has_no_repeats(steps: [Step], done: Int, jobs: [Job], places: Int) {
   require all_work(steps, jobs, places), 0 <= done <= steps.size
   decreases done
@@ -70,7 +48,6 @@ proof fn rack_has_no_repeats(steps: [Step], done: Int, jobs: [Job], places: Int)
   if done > 0 {
     rack_has_no_repeats(steps, done - 1, jobs, places)
     runs.one_turn(steps, done - 1)
-    applying(steps[done - 1], rack_after(steps[..done - 1]))
   }
 }
 
@@ -110,8 +87,6 @@ proof fn stays_ahead(
     spec step = steps[turn]
     spec rack = rack_after(steps[..turn])
     prove step.works_on(rack, jobs, places) and keeps_soonest(step, rack, turn, jobs, order, places)
-    runs.one_turn(steps, turn)
-    runs.one_turn(rival, turn)
     rack_has_no_repeats(steps, turn, jobs, places)
     applying(step, rack)
     stays_ahead(steps, rival, turn, done, step.load, jobs, order, places)
