@@ -28,7 +28,11 @@ pub data Plan {
 }
 
 // Returns the jobs' positions in the caller's list, in the order to do them.
-pub fn Plan.order(self) -> List<Size> { @steps.map(step => step.job) }
+pub fn Plan.order(self) -> List<Size> {
+  claim rules.follows(@steps, result)
+
+  @steps.map(step => step.job)
+}
 
 // A job that needs more tools than the rack holds. `job` is its position in the caller's list.
 pub data Oversized { job: Size, name: Text, tool_count: Size }
@@ -56,7 +60,7 @@ pub fn plan(jobs: [Job], places: Size, options: Options = Options {}) -> Plan fa
   claim every rival: List<Step> {
     if succeeds
         and rules.is_workable(rival, jobs, places)
-        and rules.follows(rival, result.order()) {
+        and rules.follows(rival, result.steps.map(step => step.job)) {
       result.swaps <= rules.swaps_in(rival)
     }
   }

@@ -24,6 +24,7 @@ test "the steps can be followed, and no others have fewer swaps" (needs: ManyJob
     for options in [as_listed, brief] {
       plan = rack.plan(jobs, places, options)
       expect model.follow(jobs, places, plan.steps) == plan.swaps
+      expect plan.order() == plan.steps.map(step => step.job)
       expect plan.swaps == model.fewest_swaps_in_order(plan.order().map(job => needs[job]), places)
     }
   }
