@@ -59,7 +59,7 @@ These hold for any jobs, rack and options. The claims are on `plan` in rack.stet
 - `order()` is the order of the steps.
 - `swaps` is the number of tools that the steps take out, and no way of doing the jobs in that order has fewer.
 - No way of doing the jobs in any order has fewer swaps than `lower_bound`, which is between 0 and `swaps`.
-- The call fails just when some job needs more tools than fit, and the failure lists each such job and no others.
+- The call fails just when some job needs more tools than fit, and so never when there is a way to do the jobs. The failure gives the rack's size, and lists each such job once, in your order, with its name and its number of different tools. It lists no others.
 - With an effort of 0 the jobs keep your order, and with any effort the call comes to an end.
 
 ## What's only tested

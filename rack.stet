@@ -3,6 +3,7 @@
 
 pub module
 
+import ./src/proofs/runs
 import ./src/rules
 import ./src/search
 import ./src/swapping
@@ -49,8 +50,15 @@ TooManyTools is Shown {
 // Orders the jobs, and plans their swaps, for a rack that has this many places and starts empty.
 pub fn plan(jobs: [Job], places: Size, options: Options = Options {}) -> Plan fails TooManyTools {
   // The jobs are refused just when one of them needs more tools than fit, and those are named.
-  claim fails == jobs.any(job => job.tool_count() > places)
-  claim if fails TooManyTools(problem) { names_oversized(problem.jobs, jobs, places) }
+  claim fails == jobs.any(job => job.places_needed() > places)
+  claim if fails TooManyTools(problem) {
+    problem.places == places and names_oversized(problem.jobs, jobs, places)
+  }
+
+  // Jobs that somebody could do in this rack are never refused.
+  claim every rival: List<Step> {
+    if rules.is_workable(rival, jobs, places) { succeeds }
+  }
 
   // Every job is done once and finds all its tools, and the rack is never too full.
   claim if succeeds { rules.is_workable(result.steps, jobs, places) }
@@ -82,7 +90,15 @@ pub fn plan(jobs: [Job], places: Size, options: Options = Options {}) -> Plan fa
   claim terminates
 
   oversized = oversized_jobs(jobs, places)
-  if not oversized.is_empty() { fail TooManyTools { places, jobs: oversized } }
+  if not oversized.is_empty() {
+    prove every rival: List<Step> { not rules.is_workable(rival, jobs, places) } by {
+      if rules.is_workable(rival, jobs, places) {
+        runs.every_job_fits(rival, oversized[0].job, jobs, places)
+      }
+    }
+
+    fail TooManyTools { places, jobs: oversized }
+  }
 
   found = search.best_order(Workshop.new(jobs, places), options.effort, options.seed)
   steps = swapping.steps_for(jobs, found.order, places)
@@ -104,14 +120,16 @@ fn oversized_jobs(jobs: [Job], places: Size) -> List<Oversized> {
 }
 
 // The list has each job that doesn't fit, with its name and its number of tools, and no others.
+// Each is there once, and they're in the caller's order.
 spec fn names_oversized(named: [Oversized], jobs: [Job], places: Int) -> Bool {
   (every entry in named {
     jobs.get(entry.job) is some(job)
       and entry.name == job.name
-      and entry.tool_count == job.tool_count()
+      and entry.tool_count == job.places_needed()
       and entry.tool_count > places
   })
+    and (every at in 1..named.size { named[at - 1].job < named[at].job })
     and every index, job in jobs {
-      job.tool_count() <= places or any entry in named { entry.job == index }
+      job.places_needed() <= places or any entry in named { entry.job == index }
     }
 }

@@ -3,7 +3,30 @@
 // Two tools are the same if their names are. A tool that's listed twice takes one place.
 pub data Job { name: Text, tools: List<Text> }
 
-pub fn Job.tool_count(self) -> Size { Set.of(@tools).size }
+pub fn Job.tool_count(self) -> Size {
+  claim result == @places_needed()
+
+  tools = Set.of(@tools)
+  proof {
+    pigeonhole(tools.keys(), tool => tool, without_repeats(@tools))
+    pigeonhole(without_repeats(@tools), tool => tool, tools.keys())
+  }
+
+  tools.size
+}
+
+// The claims count a job's tools this way, so that they don't take `tool_count` on trust.
+pub spec fn Job.places_needed(self) -> Int { without_repeats(@tools).size }
+
+pub spec fn without_repeats(tools: [Text]) -> [Text] {
+  claim has_no_repeats(result)
+  claim every tool in result { tools.has(tool) }
+  claim every tool in tools { result.has(tool) }
+
+  last = tools.last() else return []
+  before = without_repeats(tools[..tools.size - 1])
+  if before.has(last) { before } else { before + [last] }
+}
 
 // Take out the tools in `unload`, put in those in `load`, and then do the job, which is given by
 // its position in the caller's list.

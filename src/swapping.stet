@@ -10,7 +10,7 @@ import ./rules {
 import ./timetable { Timetable }
 
 pub fn steps_for(jobs: [Job], order: [Size], places: Size) -> List<Step> {
-  proved require every job in order { job < jobs.size and jobs[job].tool_count() <= places }
+  proved require every job in order { job < jobs.size and jobs[job].places_needed() <= places }
   claim follows(result, order) and all_work(result, jobs, places)
   claim every rival: List<Step> {
     if follows(rival, order) and all_work(rival, jobs, places) {
@@ -52,7 +52,7 @@ fn step_at(
   uses: Timetable,
 ) -> Step {
   proved require turn < order.size and order[turn] < jobs.size
-  proved require jobs[order[turn]].tool_count() <= places
+  proved require jobs[order[turn]].places_needed() <= places
   proved require has_no_repeats(rack) and rack.size <= places
   proved require uses.is_for(jobs, order)
   claim result.job == order[turn] and result.works_on(rack, jobs, places)
@@ -61,6 +61,7 @@ fn step_at(
 
   needed = Set.of(jobs[order[turn]].tools).keys()
   load = without(needed, rack)
+  proof pigeonhole(needed, tool => tool, rules.without_repeats(jobs[order[turn]].tools))
   unload = needed_last(rack, max(rack.size + load.size - places, 0), uses, turn)
   step = Step { job: order[turn], unload, load }
 
@@ -69,6 +70,7 @@ fn step_at(
     prove has_no_repeats(needed)
     prove every tool in needed { jobs[order[turn]].tools.has(tool) }
     prove every tool in jobs[order[turn]].tools { needed.has(tool) }
+    pigeonhole(needed, tool => tool, rules.without_repeats(jobs[order[turn]].tools))
     applying(step, rack)
     prove every out in step.unload { not needed.has(out) } by {
       if needed.has(out) {

@@ -87,6 +87,22 @@ test "every job that's too large is named" {
   expect "{problem}" == `the rack holds 2 tools, but "abc" needs 3, "abcdd" needs 4`
 }
 
+test "the refusal names each job that's too large once, in the listed order" (needs: ManyJobs) {
+  // The jobs all have one name, and list each tool twice.
+  jobs = model.jobs_needing(needs).map(job => Job { name: "twin", tools: job.tools + job.tools })
+  for places in 0..model.smallest_rack(needs) {
+    var named = List<Oversized>()
+    for job, tools in needs {
+      tool_count = model.size_of(tools)
+      if tool_count > places { named.push(Oversized { job, name: "twin", tool_count }) }
+    }
+
+    expect rack.plan(jobs, places) fails found and found == TooManyTools { places, jobs: named }
+  }
+
+  expect rack.plan(jobs, model.smallest_rack(needs), brief) succeeds
+}
+
 test "a tool that's listed twice takes one place" {
   expect rack.plan(jobs_of("abab"), 2).steps == [Step { job: 0, unload: [], load: ["a", "b"] }]
 }

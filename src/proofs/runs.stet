@@ -47,3 +47,15 @@ pub proof fn one_turn(steps: [Step], turn: Int) {
   claim rack_after(steps[..turn + 1]) == steps[turn].applied_to(rack_after(steps[..turn]))
   claim swaps_in(steps[..turn + 1]) == swaps_in(steps[..turn]) + steps[turn].unload.size
 }
+
+// If there's any way to do the jobs, none of them needs more tools than fit.
+pub proof fn every_job_fits(steps: [Step], job: Size, jobs: [Job], places: Int) {
+  require rules.is_workable(steps, jobs, places), job < jobs.size
+  claim jobs[job].places_needed() <= places
+
+  pigeonhole_in_range(steps, step => step.job, 0, steps.size)
+  if steps.find_where(step => step.job == job) is some(turn) {
+    spec rack = steps[turn].applied_to(rack_after(steps[..turn]))
+    pigeonhole(rules.without_repeats(jobs[job].tools), tool => tool, rack)
+  }
+}
