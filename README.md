@@ -56,6 +56,7 @@ Unless the effort is 0, there's also some setup that it doesn't limit, and that 
 ## What's proved
 These hold for any jobs, rack and options. The claims are on `plan` in rack.stet, and their terms are in src/rules.stet.
 - Every job is done exactly once and finds all its tools, and the rack never holds more than fit. No step takes out a tool that isn't there, or puts in one that is.
+- A tool is only put in just before a job that needs it. Tools are only taken out to make room, so a step that takes any out leaves the rack full.
 - `order()` is the order of the steps.
 - `swaps` is the number of tools that the steps take out, and no way of doing the jobs in that order has fewer.
 - No way of doing the jobs in any order has fewer swaps than `lower_bound`, which is between 0 and `swaps`.

@@ -63,6 +63,9 @@ pub fn plan(jobs: [Job], places: Size, options: Options = Options {}) -> Plan fa
   // Every job is done once and finds all its tools, and the rack is never too full.
   claim if succeeds { rules.is_workable(result.steps, jobs, places) }
 
+  // A tool is only loaded just before a job that needs it, and only unloaded to make room.
+  claim if succeeds { rules.changes_only_as_needed(result.steps, jobs, places) }
+
   // No other way to do the jobs in this order has fewer swaps.
   claim if succeeds { result.swaps == rules.swaps_in(result.steps) }
   claim every rival: List<Step> {

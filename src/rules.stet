@@ -65,6 +65,16 @@ pub spec fn is_workable(steps: [Step], jobs: [Job], places: Int) -> Bool {
   steps.size == jobs.size and steps.all_distinct(step => step.job) and all_work(steps, jobs, places)
 }
 
+// Each step puts in only tools that its own job needs. If it takes any out, it leaves the rack
+// full, so there wouldn't have been room to keep even one of them.
+pub spec fn changes_only_as_needed(steps: [Step], jobs: [Job], places: Int) -> Bool {
+  every turn, step in steps {
+    step.job < jobs.size
+      and (every tool in step.load { jobs[step.job].tools.has(tool) })
+      and (step.unload.size == 0 or step.applied_to(rack_after(steps[..turn])).size == places)
+  }
+}
+
 // Whether the job at this turn, which is a position in the order, needs the tool.
 pub spec fn is_needed(tool: Text, turn: Int, jobs: [Job], order: [Size]) -> Bool {
   0 <= turn < order.size and order[turn] < jobs.size and jobs[order[turn]].tools.has(tool)

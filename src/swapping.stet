@@ -12,6 +12,7 @@ import ./timetable { Timetable }
 pub fn steps_for(jobs: [Job], order: [Size], places: Size) -> List<Step> {
   proved require every job in order { job < jobs.size and jobs[job].places_needed() <= places }
   claim follows(result, order) and all_work(result, jobs, places)
+  claim rules.changes_only_as_needed(result, jobs, places)
   claim every rival: List<Step> {
     if follows(rival, order) and all_work(rival, jobs, places) {
       swaps_in(result) <= swaps_in(rival)

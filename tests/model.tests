@@ -27,7 +27,8 @@ pub fn size_of(tools: Int) -> Size { u64(tools).count_ones() }
 pub fn smallest_rack(needs: [Tools]) -> Size { needs.map(tools => size_of(tools)).max() else 0 }
 
 // Follows the steps as an operator would, and counts the swaps. Returns none if a step can't be
-// followed, the rack overflows, a job lacks a tool, or a job isn't done exactly once.
+// followed, the rack overflows, a job lacks a tool, or a job isn't done exactly once. It also
+// returns none if a tool is put in before it's needed, or taken out when there was room for it.
 pub fn follow(jobs: [Job], places: Size, steps: [Step]) -> Int? {
   var held = Set<Text>(), done = Set<Size>(), swaps = 0
   for step in steps {
@@ -43,6 +44,8 @@ pub fn follow(jobs: [Job], places: Size, steps: [Step]) -> Int? {
 
     job = try jobs.get(step.job)
     if not done.add(step.job) or not job.tools.all(tool => held.has(tool)) { return none }
+    if not step.load.all(tool => job.tools.has(tool)) { return none }
+    if not step.unload.is_empty() and held.size < places { return none }
   }
 
   if done.size == jobs.size { swaps } else { none }
