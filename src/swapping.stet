@@ -3,6 +3,7 @@
 
 part proofs/swapping
 
+import ./proofs/forced { forced_swaps }
 import ./proofs/runs
 import ./rules {
   Job, Step, all_work, follows, has_no_repeats, is_needed, is_needed_in, rack_after, swaps_in,
@@ -13,6 +14,7 @@ pub fn steps_for(jobs: [Job], order: [Size], places: Size) -> List<Step> {
   proved require every job in order { job < jobs.size and jobs[job].places_needed() <= places }
   claim follows(result, order) and all_work(result, jobs, places)
   claim rules.changes_only_as_needed(result, jobs, places)
+  claim swaps_in(result) == forced_swaps(order.size, jobs, order, places)
   claim every rival: List<Step> {
     if follows(rival, order) and all_work(rival, jobs, places) {
       swaps_in(result) <= swaps_in(rival)
@@ -33,12 +35,17 @@ pub fn steps_for(jobs: [Job], order: [Size], places: Size) -> List<Step> {
     steps.push(step)
   }
 
+  proof {
+    stays_ahead(steps, order.size, order.size, [], jobs, order, places)
+    forced.rival_pays(steps, order.size, jobs, order, places)
+  }
+
   prove every rival: List<Step> {
     if follows(rival, order) and all_work(rival, jobs, places) {
       swaps_in(steps) <= swaps_in(rival)
     }
   } by {
-    stays_ahead(steps, rival, order.size, order.size, [], jobs, order, places)
+    forced.rival_pays(rival, order.size, jobs, order, places)
   }
 
   steps

@@ -51,12 +51,11 @@ proof fn rack_has_no_repeats(steps: [Step], done: Int, jobs: [Job], places: Int)
   }
 }
 
-// Keeping the tools that are needed soonest is never worse than a rival's steps. After `done` turns
-// it has made no more swaps. What's more, if it lacks some tools that are needed before turn `end`,
-// it could make room for them all, and still have made no more swaps than the rival has by then.
+// Keeping the tools that are needed soonest makes only the swaps that are forced. After `done`
+// turns it has made no more. What's more, if it lacks some tools that are needed before turn `end`,
+// it could make room for them all, and still have made no more swaps than are forced by then.
 proof fn stays_ahead(
   steps: [Step],
-  rival: [Step],
   done: Int,
   end: Int,
   lacking: [Text],
@@ -67,20 +66,25 @@ proof fn stays_ahead(
   require follows(steps, order),
     all_work(steps, jobs, places),
     all_keep_soonest(steps, jobs, order, places)
-  require follows(rival, order), all_work(rival, jobs, places)
   require 0 <= done <= end <= order.size, places >= 0, has_no_repeats(lacking)
   require every tool in lacking {
     not rack_after(steps[..done]).has(tool) and is_needed_in(tool, done, end, jobs, order)
   }
 
   decreases done
-  claim swaps_in(steps[..done]) <= swaps_in(rival[..done])
+  claim swaps_in(steps[..done]) <= forced_swaps(done, jobs, order, places)
   claim swaps_in(steps[..done]) + rack_after(steps[..done]).size + lacking.size - places
-    <= swaps_in(rival[..end])
+    <= forced_swaps(end, jobs, order, places)
 
+  if end >= 2 { forced.last_run_is_costliest(end, jobs, order, places) }
   if done == 0 {
-    if end > 0 {
-      runs.run_forces_swaps(rival, lacking, 0, end - 1, jobs, order, places)
+    if end == 1 {
+      runs.run_forces_swaps(steps, lacking, 0, 0, jobs, order, places)
+    }
+
+    forced.are_among_tools_in(lacking, 0, end, jobs, order)
+    prove if end >= 2 {
+      forced_swaps(end, jobs, order, places) >= forced.cost_from(0, end, jobs, order, places)
     }
   } else {
     spec turn = done - 1
@@ -89,23 +93,20 @@ proof fn stays_ahead(
     prove step.works_on(rack, jobs, places) and keeps_soonest(step, rack, turn, jobs, order, places)
     rack_has_no_repeats(steps, turn, jobs, places)
     applying(step, rack)
-    stays_ahead(steps, rival, turn, done, step.load, jobs, order, places)
+    runs.one_turn(steps, turn)
+    stays_ahead(steps, turn, done, step.load, jobs, order, places)
+    if done >= 2 { forced.last_run_is_costliest(done, jobs, order, places) }
+    prove swaps_in(steps[..done]) <= forced_swaps(done, jobs, order, places)
     if lacking.any(tool => step.unload.has(tool)) {
-      // The step took out one of them, so all that it kept is needed by then too. The rival has to
-      // get all those tools through its rack.
+      // The step took out one of them, so all that it kept is needed by then too. A run that begins
+      // here has to get all those tools through the rack.
       prove every tool in step.applied_to(rack) { is_needed_in(tool, turn, end, jobs, order) }
-      runs.run_forces_swaps(
-        rival,
-        step.applied_to(rack) + lacking,
-        turn,
-        end - 1,
-        jobs,
-        order,
-        places,
-      )
+      forced.are_among_tools_in(step.applied_to(rack) + lacking, turn, end, jobs, order)
+      prove forced_swaps(end, jobs, order, places)
+        >= forced.cost_from(turn, end, jobs, order, places)
     } else {
       // They were lacking before the step too, along with the tools that it loaded.
-      stays_ahead(steps, rival, turn, end, step.load + lacking, jobs, order, places)
+      stays_ahead(steps, turn, end, step.load + lacking, jobs, order, places)
     }
   }
 }

@@ -1,0 +1,125 @@
+// The fewest swaps for an order, as a formula. Planning the swaps and scoring the order are each
+// proved to give this number, which is how the search's scores come to say something about a plan.
+
+import ../rules {
+  Job, Step, all_work, follows, has_no_repeats, is_needed_in, swaps_in, without_repeats,
+}
+import ./runs
+
+// Cuts the first `done` turns into runs, each of which begins with the last job of the one before,
+// and charges each run for the tools that don't fit. This is the costliest way to cut them.
+pub spec fn forced_swaps(done: Int, jobs: [Job], order: [Size], places: Int) -> Int {
+  opaque
+
+  claim result >= 0
+
+  costliest_cut(done, done - 1, jobs, order, places)
+}
+
+// The same, of the cuts whose last run either costs nothing or begins before turn `limit`.
+spec fn costliest_cut(done: Int, limit: Int, jobs: [Job], order: [Size], places: Int) -> Int {
+  opaque
+
+  decreases (max(done, 0), max(limit, 0))
+  claim result >= 0
+
+  if done <= 1 or limit >= done { return 0 }
+  if limit <= 0 {
+    return costliest_cut(done - 1, done - 2, jobs, order, places)
+  }
+
+  before = costliest_cut(limit, limit - 1, jobs, order, places)
+  cost = before + tools_in(limit - 1, done, jobs, order).size - places
+  max(cost, costliest_cut(done, limit - 1, jobs, order, places))
+}
+
+// What the first `done` turns cost if their last run begins at turn `first`.
+pub spec fn cost_from(first: Int, done: Int, jobs: [Job], order: [Size], places: Int) -> Int {
+  forced_swaps(first + 1, jobs, order, places) + tools_in(first, done, jobs, order).size - places
+}
+
+// The tools that are needed at the turns in `from..to`.
+pub spec fn tools_in(from: Int, to: Int, jobs: [Job], order: [Size]) -> [Text] {
+  opaque
+
+  claim has_no_repeats(result)
+  claim every tool in result { is_needed_in(tool, from, to, jobs, order) }
+
+  all_tools(jobs).filter(tool => is_needed_in(tool, from, to, jobs, order))
+}
+
+spec fn all_tools(jobs: [Job]) -> [Text] {
+  opaque
+
+  claim has_no_repeats(result)
+  claim every job in jobs {
+    every tool in job.tools { result.has(tool) }
+  }
+
+  without_repeats(jobs.flat_map(job => job.tools))
+}
+
+pub proof fn are_among_tools_in(tools: [Text], from: Int, to: Int, jobs: [Job], order: [Size]) {
+  require has_no_repeats(tools), every tool in tools { is_needed_in(tool, from, to, jobs, order) }
+  claim tools.size <= tools_in(from, to, jobs, order).size
+
+  prove every tool in tools { all_tools(jobs).has(tool) }
+
+  pigeonhole(tools, tool => tool, tools_in(from, to, jobs, order))
+}
+
+// The formula for one more turn, in a form that's easier to use.
+pub proof fn last_run_is_costliest(done: Int, jobs: [Job], order: [Size], places: Int) {
+  require done >= 2
+  claim forced_swaps(done, jobs, order, places) >= forced_swaps(done - 1, jobs, order, places)
+  claim every first in 0..done - 1 {
+    forced_swaps(done, jobs, order, places) >= cost_from(first, done, jobs, order, places)
+  }
+
+  claim forced_swaps(done, jobs, order, places) == forced_swaps(done - 1, jobs, order, places)
+    or any first in 0..done - 1 {
+      forced_swaps(done, jobs, order, places) == cost_from(first, done, jobs, order, places)
+    }
+
+  cut_is_costliest(done, done - 1, jobs, order, places)
+}
+
+proof fn cut_is_costliest(done: Int, limit: Int, jobs: [Job], order: [Size], places: Int) {
+  require done >= 2, 0 <= limit < done
+  decreases limit
+
+  spec most = costliest_cut(done, limit, jobs, order, places)
+
+  claim most >= forced_swaps(done - 1, jobs, order, places)
+  claim every first in 0..limit { most >= cost_from(first, done, jobs, order, places) }
+  claim most == forced_swaps(done - 1, jobs, order, places)
+    or any first in 0..limit { most == cost_from(first, done, jobs, order, places) }
+
+  if limit > 0 {
+    cut_is_costliest(done, limit - 1, jobs, order, places)
+    prove most == max(
+      cost_from(limit - 1, done, jobs, order, places),
+      costliest_cut(done, limit - 1, jobs, order, places),
+    )
+  }
+}
+
+// Nobody can do the jobs in this order with fewer swaps.
+pub proof fn rival_pays(rival: [Step], done: Int, jobs: [Job], order: [Size], places: Int) {
+  require follows(rival, order), all_work(rival, jobs, places), 0 <= done <= order.size
+  decreases done
+  claim forced_swaps(done, jobs, order, places) <= swaps_in(rival[..done])
+
+  if done >= 2 {
+    last_run_is_costliest(done, jobs, order, places)
+    rival_pays(rival, done - 1, jobs, order, places)
+    runs.one_turn(rival, done - 1)
+    prove every first in 0..done - 1 {
+      cost_from(first, done, jobs, order, places) <= swaps_in(rival[..done])
+    } by {
+      rival_pays(rival, first + 1, jobs, order, places)
+      spec tools = tools_in(first, done, jobs, order)
+      runs.run_forces_swaps(rival, tools, first, done - 1, jobs, order, places)
+    }
+  }
+}
