@@ -4,9 +4,13 @@
 // order into runs, so that each begins with the last job of the one before, and those costs add up.
 // The costliest way to cut it gives exactly the swaps of keeping the tools needed soonest.
 
+part proofs/scoring
+
+import ./proofs/forced { cost_from, forced_swaps }
 import ./proofs/rivals { is_in_run, run_size }
+import ./rules { has_no_repeats, is_needed, is_needed_in }
 import ./tool_set { ToolSet }
-import ./workshop { Workshop }
+import ./workshop { Workshop, has_numbers_of }
 
 // The score of an order up to and including one of its turns.
 pub data Score {
@@ -41,6 +45,7 @@ pub inline fn Scorer.score_next(
 ) -> Score {
   require scores.size == done.size
   claim is_forced(result, done, scores, next, shop)
+  claim if are_in_range(scores) { is_next(result, done, scores, next, shop) }
   claim @work >= old @work
 
   previous = scores.last() else return Score {}
@@ -52,6 +57,8 @@ pub inline fn Scorer.score_next(
     invariant most == -1
       or run_start < done.size
         and most == scores[run_start].swaps + run_size(done[run_start..], next, shop)
+    invariant previous.run_start <= run_start
+    invariant every later in first..done.size { run_cost(later, done, scores, next, shop) <= most }
 
     total = scores[first].swaps + @run.add_all(shop.needs[done[first]])
     proof count_same(
@@ -67,15 +74,25 @@ pub inline fn Scorer.score_next(
 
 // Returns the score at each turn.
 pub fn scores_of(shop: Workshop, order: [Size]) -> List<Score> {
+  claim result.size == order.size
+  claim every turn, score in result { is_exact(score, turn, order, shop) }
+
   var scorer = Scorer.new(shop), scores = List<Score>()
   for turn, job in order {
-    scores.push(scorer.score_next(shop, order[..turn], scores, shop.needs[job]))
+    invariant scores.size == turn and shop.has_jobs(order[..turn])
+    invariant every earlier, score in scores { is_exact(score, earlier, order, shop) }
+
+    score = scorer.score_next(shop, order[..turn], scores, shop.needs[job])
+    proof next_is_exact(score, scores, order, shop)
+    scores.push(score)
   }
 
   scores
 }
 
 pub fn swaps_of(shop: Workshop, order: [Size]) -> Int {
+  claim result == forced_swaps(order.size, shop.jobs, order, shop.places)
+
   scores_of(shop, order).last()?.swaps else 0
 }
 
@@ -92,4 +109,34 @@ pub spec fn is_forced(
     or (scores.last() is some(previous) and score.swaps == previous.swaps)
     or (first < done.size == scores.size
       and score.swaps == scores[first].swaps + run_size(done[first..], next, shop) - shop.places)
+}
+
+pub spec fn are_in_range(scores: [Score]) -> Bool {
+  every turn, score in scores { score.swaps >= 0 and score.run_start <= turn }
+}
+
+// The score comes from the costliest of the runs that begin no earlier than the last score's.
+pub spec fn is_next(
+  score: Score,
+  done: [Size],
+  scores: [Score],
+  next: ToolSet,
+  shop: Workshop,
+) -> Bool {
+  previous = scores.last() else return score.swaps == 0 and score.run_start == 0
+  most = run_cost(score.run_start, done, scores, next, shop)
+  previous.run_start <= score.run_start < done.size
+    and score.swaps == max(previous.swaps, most - shop.places)
+    and every first in previous.run_start..done.size {
+      run_cost(first, done, scores, next, shop) <= most
+    }
+}
+
+// The score where a run begins, plus the run's tools.
+spec fn run_cost(first: Int, done: [Size], scores: [Score], next: ToolSet, shop: Workshop) -> Int {
+  if 0 <= first < done.size == scores.size {
+    scores[first].swaps + run_size(done[first..], next, shop)
+  } else {
+    0
+  }
 }

@@ -6,12 +6,14 @@
 pub type ToolSet { words: List<u64> }
 
 pub fn ToolSet.empty(tool_count: Size) -> ToolSet {
+  claim result.is_for(tool_count)
   claim every tool: Int { not result.has(tool) }
 
   ToolSet { words: List.filled(tool_count.ceil_div(64), u64(0)) }
 }
 
 pub fn ToolSet.add(edit self, tool: Size) {
+  claim @capacity() == (old self).capacity()
   claim every other: Int { @has(other) == (other == tool or (old self).has(other)) }
 
   @words[tool / 64] |= u64(1) << (tool % 64)
@@ -64,6 +66,11 @@ pub fn ToolSet.has_all(self, other: ToolSet) -> Bool {
 }
 
 pub spec fn ToolSet.capacity(self) -> Int { 64 * @words.size }
+
+// Whether the set was made for this number of tools.
+pub spec fn ToolSet.is_for(self, tool_count: Int) -> Bool {
+  @capacity() == 64 * tool_count.ceil_div(64)
+}
 
 pub spec fn ToolSet.has(self, tool: Int) -> Bool {
   0 <= tool < @capacity() and has_bit(@words[tool / 64], tool % 64)

@@ -21,6 +21,9 @@ pub type Workshop {
       }
     }
   }
+  // No need is left out either, so a score is never too low.
+  claim every set in @needs { set.is_for(@tools.size) }
+  claim every job, set in @needs { has_numbers_of(set, @jobs[job].tools, @tools) }
 
 pub fn Workshop.new(jobs: [Job], places: Size) -> Workshop {
   claim result.places == places and result.jobs == jobs
@@ -40,7 +43,10 @@ pub fn Workshop.listed_order(self) -> List<Size> { List.filled_by(@needs.size, j
 pub fn Workshop.no_tools(self) -> ToolSet { ToolSet.empty(@tools.size) }
 
 fn numbers_of(tools: [Text]) -> Map<Text, Size> {
+  proved require has_no_repeats(tools)
+  claim result.size == tools.size
   claim every tool, number in result { tools.get(number) == tool }
+  claim every tool in tools { result.has(tool) }
 
   var numbers = Map<Text, Size>()
   for number, tool in tools { numbers[tool] = number }
@@ -48,6 +54,8 @@ fn numbers_of(tools: [Text]) -> Map<Text, Size> {
 }
 
 fn numbered(tools: [Text], numbers: Map<Text, Size>) -> ToolSet {
+  claim result.is_for(numbers.size)
+  claim every tool in tools { numbers.get(tool) is some(number) and result.has(number) }
   claim every number: Int {
     if result.has(number) {
       tools.any(tool => numbers.get(tool) is some(found) and found == number)
@@ -65,4 +73,11 @@ fn numbered(tools: [Text], numbers: Map<Text, Size>) -> ToolSet {
 // Whether these are positions in the list of jobs.
 pub spec fn Workshop.has_jobs(self, jobs: [Size]) -> Bool {
   every job in jobs { job < @needs.size }
+}
+
+// Whether the set has the position in `tools` of each tool that's needed.
+pub spec fn has_numbers_of(set: ToolSet, needed: [Text], tools: [Text]) -> Bool {
+  every tool in needed {
+    any number, name in tools { name == tool and set.has(number) }
+  }
 }

@@ -68,6 +68,35 @@ pub proof fn are_among_tools_in(tools: [Text], from: Int, to: Int, jobs: [Job], 
   pigeonhole(tools, tool => tool, tools_in(from, to, jobs, order))
 }
 
+// Any tool that the job at this turn adds to a run is new to a shorter run too.
+pub proof fn longer_run_gains_less(first: Int, later: Int, turn: Int, jobs: [Job], order: [Size]) {
+  require first <= later <= turn
+  claim tools_in(first, turn + 1, jobs, order).size - tools_in(first, turn, jobs, order).size
+    <= tools_in(later, turn + 1, jobs, order).size - tools_in(later, turn, jobs, order).size
+
+  counts_compare(
+    all_tools(jobs),
+    tool => is_needed_in(tool, first, turn + 1, jobs, order),
+    tool => is_needed_in(tool, first, turn, jobs, order),
+    tool => is_needed_in(tool, later, turn + 1, jobs, order),
+    tool => is_needed_in(tool, later, turn, jobs, order),
+  )
+}
+
+proof fn counts_compare(
+  tools: [Text],
+  a: fn(Text) -> Bool,
+  b: fn(Text) -> Bool,
+  c: fn(Text) -> Bool,
+  d: fn(Text) -> Bool,
+) {
+  require every tool in tools { Int(a(tool)) - Int(b(tool)) <= Int(c(tool)) - Int(d(tool)) }
+  decreases tools.size
+  claim tools.count(a) - tools.count(b) <= tools.count(c) - tools.count(d)
+
+  if tools.size > 0 { counts_compare(tools[..tools.size - 1], a, b, c, d) }
+}
+
 // The formula for one more turn, in a form that's easier to use.
 pub proof fn last_run_is_costliest(done: Int, jobs: [Job], order: [Size], places: Int) {
   require done >= 2

@@ -1,0 +1,86 @@
+part of scoring
+
+// The score is the turn's forced swaps, and no run that begins before its `run_start` costs more.
+spec fn is_exact(score: Score, turn: Int, order: [Size], shop: Workshop) -> Bool {
+  score.swaps == forced_swaps(turn + 1, shop.jobs, order, shop.places)
+    and score.run_start <= turn
+    and every first in 0..score.run_start {
+      cost_from(first, turn + 1, shop.jobs, order, shop.places)
+        <= cost_from(score.run_start, turn + 1, shop.jobs, order, shop.places)
+    }
+}
+
+proof fn next_is_exact(score: Score, scores: [Score], order: [Size], shop: Workshop) {
+  spec turn = scores.size
+
+  require turn < order.size, shop.has_jobs(order[..turn + 1])
+  require every earlier, each in scores { is_exact(each, earlier, order, shop) }
+  require is_next(score, order[..turn], scores, shop.needs[order[turn]], shop)
+
+  claim is_exact(score, turn, order, shop)
+
+  spec (jobs, places) = (shop.jobs, shop.places)
+  if turn > 0 {
+    spec start = scores[turn - 1].run_start
+    prove is_exact(scores[turn - 1], turn - 1, order, shop)
+    prove every first in start..turn {
+      run_cost(first, order[..turn], scores, shop.needs[order[turn]], shop) - places
+        == cost_from(first, turn + 1, jobs, order, places)
+    } by {
+      prove order[..turn][first..] == order[first..turn]
+      numbers_count_tools(first, turn, order, shop)
+    }
+
+    // The runs that weren't tried were no costlier a turn ago, and have gained no more tools since.
+    prove every first in 0..start {
+      cost_from(first, turn + 1, jobs, order, places)
+        <= cost_from(start, turn + 1, jobs, order, places)
+    } by {
+      forced.longer_run_gains_less(first, start, turn, jobs, order)
+    }
+
+    prove every first in 0..turn {
+      cost_from(first, turn + 1, jobs, order, places)
+        <= cost_from(score.run_start, turn + 1, jobs, order, places)
+    }
+
+    forced.last_run_is_costliest(turn + 1, jobs, order, places)
+  }
+}
+
+// A run has as many tools by their numbers as it has by their names.
+proof fn numbers_count_tools(first: Int, last: Int, order: [Size], shop: Workshop) {
+  require 0 <= first <= last < order.size, shop.has_jobs(order[..last + 1])
+  claim run_size(order[first..last], shop.needs[order[last]], shop)
+    == forced.tools_in(first, last + 1, shop.jobs, order).size
+
+  spec next = shop.needs[order[last]]
+  spec numbers =
+    range_list(0, next.capacity()).filter(tool => is_in_run(tool, order[first..last], next, shop))
+  prove every number in numbers {
+    0 <= number < shop.tools.size
+      and is_needed_in(shop.tools[number], first, last + 1, shop.jobs, order)
+  }
+
+  spec names = numbers.map(number => shop.tools[number])
+  prove has_no_repeats(numbers)
+  prove has_no_repeats(names)
+  forced.are_among_tools_in(names, first, last + 1, shop.jobs, order)
+
+  spec tools = forced.tools_in(first, last + 1, shop.jobs, order)
+  prove every tool in tools { names.has(tool) } by {
+    prove every turn in first..last + 1 {
+      if is_needed(tool, turn, shop.jobs, order) { names.has(tool) }
+    } by {
+      prove has_numbers_of(shop.needs[order[turn]], shop.jobs[order[turn]].tools, shop.tools)
+      prove every number, name in shop.tools {
+        if name == tool and shop.needs[order[turn]].has(number) { names.has(tool) }
+      } by {
+        prove is_in_run(number, order[first..last], next, shop)
+        prove numbers.has(number)
+      }
+    }
+  }
+
+  pigeonhole(tools, tool => tool, names)
+}
