@@ -23,12 +23,16 @@ data Scored { order: List<Size>, scores: List<Score> }
 
 // Returns the best order that it meets. It stops early if that has only `target` swaps.
 pub fn improve(shop: Workshop, start: [Size], target: Int, effort: Size, seed: Int) -> List<Size> {
+  claim is_permutation(result, start)
+
   if start.size < 3 { return copy start }
 
   var walk = Walk.new(shop, start), rng = random.new(seed)
   var best = copy start, fewest = walk.swaps()
   while walk.scorer.work < effort and fewest > target {
     decreases effort - walk.scorer.work
+    invariant walk.trial.order == walk.current.order
+    invariant is_permutation(walk.current.order, start) and is_permutation(best, start)
 
     progress = F64(walk.scorer.work) / F64(effort)
     temperature = first_temperature + (last_temperature - first_temperature) * progress
@@ -57,6 +61,9 @@ fn random_move(edit rng: random.Rng, turns: Size) -> Move {
 }
 
 fn Move.apply(self, edit order: [Size]) {
+  claim is_permutation(order, old order)
+  claim order[..@from] == (old order)[..@from] and order[@to..] == (old order)[@to..]
+
   edit turns = order[@from..@to]
   match @kind {
     :reverse_all => turns.reverse()
@@ -74,6 +81,8 @@ fn Walk.swaps(self) -> Int { @current.scores[@current.scores.size - 1].swaps }
 
 // Keeps the move if it adds no more swaps than the tolerance.
 fn Walk.try_move(edit self, shop: Workshop, move: Move, tolerance: F64) {
+  proved require @trial.order == @current.order
+  claim @trial.order == @current.order and is_permutation(@current.order, old @current.order)
   claim @scorer.work > old @scorer.work
 
   @scorer.count_work(shop, move_overhead)
@@ -92,6 +101,9 @@ fn Walk.try_move(edit self, shop: Workshop, move: Move, tolerance: F64) {
 // the runs that still matter are past the move, and their scores are all off by the same amount,
 // since every later score is then off by that amount too.
 simd fn Walk.rescore(edit self, shop: Workshop, move: Move) -> Size {
+  proved require move.to <= @trial.order.size
+  claim move.to <= result <= @trial.order.size
+  claim @trial.order == old @trial.order and @current == old @current
   claim @scorer.work >= old @scorer.work
 
   var added = 0, steady_from = move.to

@@ -27,11 +27,13 @@ type Attempt { done: List<Size>, scores: List<Score>, scorer: Scorer, effort: Si
 pub fn raise_bound(shop: Workshop, largest_first: [Size], known: Int, effort: Size) -> Outcome {
   proved require shop.has_jobs(largest_first) and is_lower_bound(known, shop)
   claim result.lower_bound >= known and is_lower_bound(result.lower_bound, shop)
+  claim if result.best is some(best) { is_permutation(best, largest_first) }
 
   var attempt = Attempt { done: [], scores: [], scorer: Scorer.new(shop), effort }
   var lower_bound = known
   for count in 1..=largest_first.size {
     invariant lower_bound >= known and is_lower_bound(lower_bound, shop)
+    invariant is_permutation(attempt.done, largest_first[..count - 1])
 
     loop {
       decreases max(attempt.effort - attempt.scorer.work, 0)
@@ -56,6 +58,7 @@ simd fn Attempt.finish(edit self, shop: Workshop, left: [Size], target: Int) -> 
   decreases left.size
   claim @effort == old @effort
   claim result is :out_of_effort or old @scorer.work < min(@scorer.work, @effort)
+  claim if result is :within_target { is_permutation(@done, old @done + left) }
   claim if result is :impossible {
     @done == old @done and @scores == old @scores and rules_out(@done, @scores, left, target, shop)
   }

@@ -5,10 +5,13 @@ import ./tool_set { ToolSet }
 import ./workshop { Workshop }
 
 pub fn order(shop: Workshop, jobs: [Size]) -> List<Size> {
+  claim is_permutation(result, jobs)
+
   sizes = shop.needs.map(tools => tools.count())
   var done = List<Size>(), left = copy jobs
   while not left.is_empty() {
     decreases left.size
+    invariant is_permutation(done + left, jobs)
 
     recent = recent_tools(shop, done)
     best = left.find_min_by(job => {
