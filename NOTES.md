@@ -10,8 +10,10 @@
 4. Nobody can do the jobs in the returned order with fewer swaps.
 5. Nobody can do the jobs in any order with fewer swaps than the lower bound.
 6. A job that needs more tools than fit is named and refused, and nothing else is refused.
+7. The returned order never has more swaps than the listed one, and is the listed one unless it has fewer.
+8. A tool is only loaded just before a job that needs it, and only unloaded to make room.
 
 ## Other rules
-- A tool is only loaded just before a job that needs it, and only unloaded to make room. The last tools stay in the rack.
+- The last tools stay in the rack.
 - Jobs are told apart by their position in the list, so two may share a name.
 - An empty list, a job that needs no tools and a rack with no places are all accepted.

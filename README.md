@@ -59,12 +59,12 @@ These hold for any jobs, rack and options. The claims are on `plan` in rack.stet
 - A tool is only put in just before a job that needs it. Tools are only taken out to make room, so a step that takes any out leaves the rack full.
 - `order()` is the order of the steps.
 - `swaps` is the number of tools that the steps take out, and no way of doing the jobs in that order has fewer.
+- No way of doing the jobs in your order has fewer swaps than the plan. The plan keeps your order unless it has fewer swaps than all of those ways.
 - No way of doing the jobs in any order has fewer swaps than `lower_bound`, which is between 0 and `swaps`.
 - The call fails just when some job needs more tools than fit, and so never when there is a way to do the jobs. The failure gives the rack's size, and lists each such job once, in your order, with its name and its number of different tools. It lists no others.
 - With an effort of 0 the jobs keep your order, and with any effort the call comes to an end.
 
 ## What's only tested
 - How good the order is, and how close the lower bound comes. Short lists are compared with a model that tries every rack in every order.
-- That the order is never worse than yours, and that it is yours unless a better one was found.
 - That the call doesn't panic. Indexes and sums are checked at run time, and the proofs cover the calls that don't panic.
 - The wording of the failure's message.

@@ -3,6 +3,7 @@
 
 pub module
 
+import ./src/proofs/forced
 import ./src/proofs/runs
 import ./src/rules
 import ./src/search
@@ -76,6 +77,15 @@ pub fn plan(jobs: [Job], places: Size, options: Options = Options {}) -> Plan fa
     }
   }
 
+  // The plan is never worse than any way to do the jobs as they're listed, and it only leaves the
+  // listed order if it's better than them all.
+  claim every rival: List<Step> {
+    if succeeds and rules.is_workable(rival, jobs, places) and rules.is_as_listed(rival) {
+      result.swaps <= rules.swaps_in(rival)
+        and (rules.is_as_listed(result.steps) or result.swaps < rules.swaps_in(rival))
+    }
+  }
+
   // No way to do the jobs, in any order, has fewer swaps than the lower bound.
   claim every rival: List<Step> {
     if succeeds and rules.is_workable(rival, jobs, places) {
@@ -86,9 +96,7 @@ pub fn plan(jobs: [Job], places: Size, options: Options = Options {}) -> Plan fa
   claim if succeeds { 0 <= result.lower_bound <= result.swaps }
 
   // With no effort, the jobs stay as they're listed. With any effort, the search comes to an end.
-  claim if succeeds and options.effort == 0 {
-    every turn, step in result.steps { step.job == turn }
-  }
+  claim if succeeds and options.effort == 0 { rules.is_as_listed(result.steps) }
 
   claim terminates
 
@@ -103,8 +111,17 @@ pub fn plan(jobs: [Job], places: Size, options: Options = Options {}) -> Plan fa
     fail TooManyTools { places, jobs: oversized }
   }
 
-  found = search.best_order(Workshop.new(jobs, places), options.effort, options.seed)
+  shop = Workshop.new(jobs, places)
+  found = search.best_order(shop, options.effort, options.seed)
   steps = swapping.steps_for(jobs, found.order, places)
+  prove every rival: List<Step> {
+    if rules.is_workable(rival, jobs, places) and rules.is_as_listed(rival) {
+      forced.forced_swaps(jobs.size, jobs, shop.listed_order(), places) <= rules.swaps_in(rival)
+    }
+  } by {
+    forced.rival_pays(rival, jobs.size, jobs, shop.listed_order(), places)
+  }
+
   Plan { steps, swaps: steps.sum(step => step.unload.size), lower_bound: found.lower_bound }
 }
 

@@ -2,7 +2,10 @@
 // the jobs are put in groups, each led by a job that needs all the group's tools, and only the
 // leaders have to be ordered.
 
-import ./workshop { Workshop }
+part proofs/grouping
+
+import ./proofs/forced { forced_swaps }
+import ./workshop { Workshop, has_numbers_of }
 
 pub type Groups {
   // Those that need the most tools come first.
@@ -11,10 +14,17 @@ pub type Groups {
 }
 
 pub fn Groups.new(shop: Workshop) -> Groups {
-  claim shop.has_jobs(result.leaders)
+  claim result.are_for(shop)
 
   var leaders = List<Size>(), leader_of = shop.listed_order()
-  for job in shop.listed_order().sorted_by(job => -shop.needs[job].count()) {
+  largest_first = shop.listed_order().sorted_by(job => -shop.needs[job].count())
+  for at, job in largest_first {
+    invariant leader_of.size == shop.needs.size and shop.has_jobs(leaders)
+    invariant every other, leader in leader_of { covers(leader, other, shop) }
+    invariant every other, leader in leader_of {
+      leaders.has(leader) or leader == other and largest_first[at..].has(other)
+    }
+
     match leaders.first_where(leader => shop.needs[leader].has_all(shop.needs[job])) {
       some(leader) => leader_of[job] = leader
       none => leaders.push(job)
@@ -26,9 +36,53 @@ pub fn Groups.new(shop: Workshop) -> Groups {
 
 // Turns an order of the leaders into an order of all the jobs.
 pub fn Groups.expand(self, shop: Workshop, leader_order: [Size]) -> List<Size> {
+  proved require @are_for(shop) and is_permutation(leader_order, @leaders) and shop.all_fit()
   claim is_permutation(result, shop.listed_order())
+  claim forced_swaps(result.size, shop.jobs, result, shop.places)
+    <= forced_swaps(leader_order.size, shop.jobs, leader_order, shop.places)
 
   var turn_of = List.filled(@leader_of.size, 0)
-  for turn, leader in leader_order { turn_of[leader] = turn }
-  shop.listed_order().sorted_by(job => turn_of[@leader_of[job]])
+  for turn, leader in leader_order {
+    invariant turn_of.size == @leader_of.size
+    invariant every other in leader_order[..turn] { leader_order.get(turn_of[other]) == other }
+
+    turn_of[leader] = turn
+  }
+
+  order = shop.listed_order().sorted_by(job => turn_of[@leader_of[job]])
+  proof {
+    spec turns = order.map(job => turn_of[@leader_of[job]])
+    prove every at, turn in turns { leader_order.get(turn) == @leader_of[order[at]] }
+    prove every at, turn in turns {
+      every tool in shop.jobs[order[at]].tools { shop.jobs[leader_order[turn]].tools.has(tool) }
+    } by {
+      numbers_cover_tools(leader_order[turn], order[at], shop)
+    }
+
+    if order.size > 0 {
+      forced.covered_costs_no_more(order.size, turns, shop.jobs, order, leader_order, shop.places)
+      forced.only_grow(
+        turns[order.size - 1] + 1,
+        leader_order.size,
+        shop.jobs,
+        leader_order,
+        shop.places,
+      )
+    }
+  }
+
+  order
+}
+
+// Each of the workshop's jobs has a leader that needs all its tools.
+pub spec fn Groups.are_for(self, shop: Workshop) -> Bool {
+  shop.has_jobs(@leaders)
+    and @leader_of.size == shop.needs.size
+    and every job, leader in @leader_of { @leaders.has(leader) and covers(leader, job, shop) }
+}
+
+spec fn covers(leader: Int, job: Int, shop: Workshop) -> Bool {
+  0 <= leader < shop.needs.size and 0 <= job < shop.needs.size and every tool: Int {
+    if shop.needs[job].has(tool) { shop.needs[leader].has(tool) }
+  }
 }

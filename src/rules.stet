@@ -88,4 +88,8 @@ pub spec fn follows(steps: [Step], order: [Size]) -> Bool {
   steps.size == order.size and every turn, step in steps { step.job == order[turn] }
 }
 
+pub spec fn is_as_listed(steps: [Step]) -> Bool {
+  every turn, step in steps { step.job == turn }
+}
+
 pub spec fn swaps_in(steps: [Step]) -> Int { steps.sum(step => step.unload.size) }

@@ -5,6 +5,7 @@ import ./bounds
 import ./exhaustive
 import ./greedy
 import ./grouping { Groups }
+import ./proofs/forced { forced_swaps }
 import ./proofs/rivals { is_lower_bound }
 import ./scoring { swaps_of }
 import ./workshop { Workshop }
@@ -13,7 +14,11 @@ pub data Found { order: List<Size>, lower_bound: Int }
 
 // Keeps the listed order unless it finds a better one.
 pub fn best_order(shop: Workshop, effort: Size, seed: Int) -> Found {
+  proved require shop.all_fit()
   claim is_permutation(result.order, shop.listed_order())
+  claim result.order == shop.listed_order()
+    or forced_swaps(shop.needs.size, shop.jobs, result.order, shop.places)
+      < forced_swaps(shop.needs.size, shop.jobs, shop.listed_order(), shop.places)
   claim if effort == 0 { result.order == shop.listed_order() }
   claim result.lower_bound >= 0 and is_lower_bound(result.lower_bound, shop)
 

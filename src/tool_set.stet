@@ -61,6 +61,11 @@ pub simd fn ToolSet.count_shared(self, other: ToolSet) -> Int {
 
 pub fn ToolSet.has_all(self, other: ToolSet) -> Bool {
   require other.words.size == @words.size
+  claim if result {
+    every tool: Int {
+      if other.has(tool) { @has(tool) }
+    }
+  }
 
   every at in 0..@words.size { other.words[at] & ~@words[at] == 0 }
 }

@@ -81,3 +81,7 @@ pub spec fn has_numbers_of(set: ToolSet, needed: [Text], tools: [Text]) -> Bool 
     any number, name in tools { name == tool and set.has(number) }
   }
 }
+
+pub spec fn Workshop.all_fit(self) -> Bool {
+  every job in @jobs { job.places_needed() <= @places }
+}

@@ -40,6 +40,21 @@ test "the order only differs from the listed one if it's better" (needs: ManyJob
   }
 }
 
+test "a good listed order is only given up for a better one, when there are many tools" (
+  seed: Int,
+) {
+  // Small jobs are often covered by larger ones, and 150 tools fill several words of a set.
+  mixed = model.random_jobs(seed, 15, 150, 10, 30) + model.random_jobs(seed, 10, 150, 0, 2)
+  first = rack.plan(mixed, 40, brief)
+  jobs = first.order().map(job => mixed[job])
+  for effort in [1, 1000, 10_000] {
+    plan = rack.plan(jobs, 40, Options { effort, seed })
+    expect model.follow(jobs, 40, plan.steps) == plan.swaps
+    expect plan.swaps <= first.swaps
+    expect plan.swaps < first.swaps or plan.order().is_sorted()
+  }
+}
+
 test "jobs that share tools are brought together" {
   jobs = jobs_of("ab de bc a ef cd f")
   expect rack.plan(jobs, 2, as_listed).swaps == 10

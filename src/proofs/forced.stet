@@ -2,7 +2,7 @@
 // proved to give this number, which is how the search's scores come to say something about a plan.
 
 import ../rules {
-  Job, Step, all_work, follows, has_no_repeats, is_needed_in, swaps_in, without_repeats,
+  Job, Step, all_work, follows, has_no_repeats, is_needed, is_needed_in, swaps_in, without_repeats,
 }
 import ./runs
 
@@ -149,6 +149,76 @@ pub proof fn rival_pays(rival: [Step], done: Int, jobs: [Job], order: [Size], pl
       rival_pays(rival, first + 1, jobs, order, places)
       spec tools = tools_in(first, done, jobs, order)
       runs.run_forces_swaps(rival, tools, first, done - 1, jobs, order, places)
+    }
+  }
+}
+
+pub proof fn only_grow(done: Int, later: Int, jobs: [Job], order: [Size], places: Int) {
+  require done <= later
+  decreases later - done
+  claim forced_swaps(done, jobs, order, places) <= forced_swaps(later, jobs, order, places)
+
+  if done < later and done >= 1 {
+    only_grow(done, later - 1, jobs, order, places)
+    last_run_is_costliest(later, jobs, order, places)
+  }
+}
+
+// Each job in `order` could be done, with no other tools, at its turn in `leaders`.
+pub spec fn is_covered(turns: [Int], jobs: [Job], order: [Size], leaders: [Size]) -> Bool {
+  turns.size == order.size
+    and (every later in 0..turns.size {
+      every at in 0..later { turns[at] <= turns[later] }
+    })
+    and every at, turn in turns {
+      0 <= turn < leaders.size
+        and order[at] < jobs.size
+        and leaders[turn] < jobs.size
+        and every tool in jobs[order[at]].tools { jobs[leaders[turn]].tools.has(tool) }
+    }
+}
+
+// Each run of the covered jobs lies within a run of the leaders, which costs at least as much.
+pub proof fn covered_costs_no_more(
+  done: Int,
+  turns: [Int],
+  jobs: [Job],
+  order: [Size],
+  leaders: [Size],
+  places: Int,
+) {
+  require is_covered(turns, jobs, order, leaders), 1 <= done <= order.size
+  require every job in jobs { job.places_needed() <= places }
+  decreases done
+  claim forced_swaps(done, jobs, order, places)
+    <= forced_swaps(turns[done - 1] + 1, jobs, leaders, places)
+
+  if done >= 2 {
+    spec end = turns[done - 1] + 1
+    last_run_is_costliest(done, jobs, order, places)
+    covered_costs_no_more(done - 1, turns, jobs, order, leaders, places)
+    only_grow(turns[done - 2] + 1, end, jobs, leaders, places)
+    prove every first in 0..done - 1 {
+      cost_from(first, done, jobs, order, places) <= forced_swaps(end, jobs, leaders, places)
+    } by {
+      covered_costs_no_more(first + 1, turns, jobs, order, leaders, places)
+      spec tools = tools_in(first, done, jobs, order)
+      prove every tool in tools { is_needed_in(tool, turns[first], end, jobs, leaders) } by {
+        prove every at in first..done {
+          if is_needed(tool, at, jobs, order) {
+            is_needed(tool, turns[at], jobs, leaders) and turns[first] <= turns[at] < end
+          }
+        }
+      }
+
+      if turns[first] < end - 1 {
+        are_among_tools_in(tools, turns[first], end, jobs, leaders)
+        last_run_is_costliest(end, jobs, leaders, places)
+        prove forced_swaps(end, jobs, leaders, places)
+          >= cost_from(turns[first], end, jobs, leaders, places)
+      } else {
+        pigeonhole(tools, tool => tool, without_repeats(jobs[leaders[end - 1]].tools))
+      }
     }
   }
 }
