@@ -2,7 +2,7 @@
 // adds no swaps. It keeps a few that do, less and less often, to get out of dead ends.
 
 import random
-import ./scoring { Score, Scorer }
+import ./scoring { Score, Scorer, are_in_range }
 import ./workshop { Workshop }
 
 // These did best on lists of 10 to 1,000 jobs. A move that adds one swap is kept about one time in
@@ -23,7 +23,9 @@ data Scored { order: List<Size>, scores: List<Score> }
 
 // Returns the best order that it meets. It stops early if that has only `target` swaps.
 pub fn improve(shop: Workshop, start: [Size], target: Int, effort: Size, seed: Int) -> List<Size> {
+  proved require shop.can_order(start)
   claim is_permutation(result, start)
+  claim never panics
 
   if start.size < 3 { return copy start }
 
@@ -31,7 +33,7 @@ pub fn improve(shop: Workshop, start: [Size], target: Int, effort: Size, seed: I
   var best = copy start, fewest = walk.swaps()
   while walk.scorer.work < effort and fewest > target {
     decreases effort - walk.scorer.work
-    invariant walk.trial.order == walk.current.order
+    invariant walk.is_for(shop) and walk.current.order.size == start.size
     invariant is_permutation(walk.current.order, start) and is_permutation(best, start)
 
     progress = F64(walk.scorer.work) / F64(effort)
@@ -45,6 +47,10 @@ pub fn improve(shop: Workshop, start: [Size], target: Int, effort: Size, seed: I
 }
 
 fn random_move(edit rng: random.Rng, turns: Size) -> Move {
+  proved require turns >= 2
+  claim result.fits(turns)
+  claim never panics
+
   a = rng.below(turns)
   b = (a + rng.between(1, turns - 1)) % turns
   (from, to) = (min(a, b), max(a, b) + 1)
@@ -61,6 +67,8 @@ fn random_move(edit rng: random.Rng, turns: Size) -> Move {
 }
 
 fn Move.apply(self, edit order: [Size]) {
+  proved require @fits(order.size)
+  claim never panics
   claim is_permutation(order, old order)
   claim order[..@from] == (old order)[..@from] and order[@to..] == (old order)[@to..]
 
@@ -73,6 +81,9 @@ fn Move.apply(self, edit order: [Size]) {
 }
 
 fn Walk.new(shop: Workshop, order: [Size]) -> Walk {
+  proved require shop.can_order(order)
+  claim result.is_for(shop) and result.current.order == order
+
   current = Scored { order, scores: scoring.scores_of(shop, order) }
   Walk { current, trial: current, scorer: Scorer.new(shop) }
 }
@@ -81,9 +92,10 @@ fn Walk.swaps(self) -> Int { @current.scores[@current.scores.size - 1].swaps }
 
 // Keeps the move if it adds no more swaps than the tolerance.
 fn Walk.try_move(edit self, shop: Workshop, move: Move, tolerance: F64) {
-  proved require @trial.order == @current.order
-  claim @trial.order == @current.order and is_permutation(@current.order, old @current.order)
-  claim @scorer.work > old @scorer.work
+  proved require @is_for(shop) and move.fits(@current.order.size)
+  claim @is_for(shop) and is_permutation(@current.order, old @current.order)
+  claim @scorer.work >= min(old @scorer.work + 1, Int.max_value())
+  claim never panics
 
   @scorer.count_work(shop, move_overhead)
   move.apply(edit @trial.order)
@@ -101,13 +113,27 @@ fn Walk.try_move(edit self, shop: Workshop, move: Move, tolerance: F64) {
 // the runs that still matter are past the move, and their scores are all off by the same amount,
 // since every later score is then off by that amount too.
 simd fn Walk.rescore(edit self, shop: Workshop, move: Move) -> Size {
-  proved require move.to <= @trial.order.size
-  claim move.to <= result <= @trial.order.size
+  proved require @scorer.is_for(shop)
+    and shop.can_order(@trial.order)
+    and move.fits(@trial.order.size)
+  proved require @trial.scores == @current.scores and @trial.scores.size == @trial.order.size
+  proved require are_in_range(@current.scores, shop)
+  claim move.to <= result <= @trial.order.size == @trial.scores.size
+  claim @scorer.is_for(shop) and are_in_range(@trial.scores[..result], shop)
+  claim @trial.scores[..move.from] == @current.scores[..move.from]
+  claim @trial.scores[result..] == @current.scores[result..]
+  claim never panics
   claim @trial.order == old @trial.order and @current == old @current
   claim @scorer.work >= old @scorer.work
 
   var added = 0, steady_from = move.to
   for turn in move.from..@trial.order.size {
+    invariant @scorer.is_for(shop) and @trial.scores.size == @current.scores.size
+    invariant are_in_range(@trial.scores[..turn], shop)
+    invariant every other, score in @trial.scores {
+      move.from <= other < turn or score == @current.scores[other]
+    }
+
     next = shop.needs[@trial.order[turn]]
     score = @scorer.score_next(shop, @trial.order[..turn], @trial.scores[..turn], next)
     @trial.scores[turn] = score
@@ -124,4 +150,18 @@ simd fn Walk.rescore(edit self, shop: Workshop, move: Move) -> Size {
 fn Scored.copy_turns(edit self, other: Scored, from: Size, to: Size) {
   @order[from..to].copy_from(other.order[from..to])
   @scores[from..to].copy_from(other.scores[from..to])
+}
+
+// The move stays within this many turns, and rearranges at least one.
+spec fn Move.fits(self, turns: Int) -> Bool {
+  @from < @to <= turns and if @kind is :rotate(count) { count <= @to - @from }
+}
+
+// What holds between moves.
+spec fn Walk.is_for(self, shop: Workshop) -> Bool {
+  @trial == @current
+    and @scorer.is_for(shop)
+    and shop.can_order(@current.order)
+    and @current.scores.size == @current.order.size
+    and are_in_range(@current.scores, shop)
 }

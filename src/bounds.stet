@@ -23,13 +23,16 @@ pub fn by_tool_count(shop: Workshop) -> Int {
 // would. One small job is a cheap neighbor for all the rest, and leaving jobs out never adds swaps,
 // so this also tries it without the smaller ones.
 pub fn by_neighbors(shop: Workshop, largest_first: [Size]) -> Int {
-  proved require shop.has_jobs(largest_first)
-  claim is_lower_bound(result, shop)
+  proved require shop.can_order(largest_first)
+  claim is_lower_bound(result, shop) and result <= shop.most_swaps(shop.needs.size)
+  claim never panics
 
   var bound = 0, count = largest_first.size
   while count >= 2 {
     jobs = largest_first[..count]
     costs = List.filled_by(count, at => cheapest_neighbor(shop, jobs, at))
+    prove every cost in costs { 0 <= cost <= shop.tools.size }
+    prove costs.sum() <= shop.most_swaps(count) <= shop.most_swaps(shop.needs.size)
     highest = costs.max() else panic("there are two jobs or more")
     prove every rival: List<Step> {
       if rivals.works(rival, shop) { swaps_in(rival) >= costs.sum() - highest }
@@ -46,14 +49,17 @@ pub fn by_neighbors(shop: Workshop, largest_first: [Size]) -> Int {
 
 // Returns the fewest swaps that it takes to get to the job at this position from any of the others.
 simd fn cheapest_neighbor(shop: Workshop, jobs: [Size], at: Size) -> Int {
-  proved require shop.has_jobs(jobs) and at < jobs.size
-  claim is_least_cost(result, at, jobs, shop)
+  proved require shop.has_jobs(jobs) and at < jobs.size and jobs.size >= 2
+  claim is_least_cost(result, at, jobs, shop) and 0 <= result <= shop.tools.size
+  claim never panics
 
   var fewest = shop.tools.size, pair = shop.no_tools()
   for other_at, other in jobs {
     invariant every earlier in 0..other_at {
       earlier == at or fewest <= pair_size(jobs[earlier], jobs[at], shop)
     }
+
+    invariant fewest > shop.places or other_at == 0 or other_at == 1 and at == 0
 
     if other_at == at { continue }
     pair.copy_from(shop.needs[jobs[at]])

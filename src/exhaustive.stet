@@ -25,18 +25,24 @@ type Verdict = within_target | impossible | out_of_effort
 type Attempt { done: List<Size>, scores: List<Score>, scorer: Scorer, effort: Size }
 
 pub fn raise_bound(shop: Workshop, largest_first: [Size], known: Int, effort: Size) -> Outcome {
-  proved require shop.has_jobs(largest_first) and is_lower_bound(known, shop)
+  proved require shop.can_order(largest_first) and is_lower_bound(known, shop)
+  proved require known <= shop.most_swaps(shop.needs.size)
   claim result.lower_bound >= known and is_lower_bound(result.lower_bound, shop)
   claim if result.best is some(best) { is_permutation(best, largest_first) }
+  claim never panics except ["deep recursion"]
 
   var attempt = Attempt { done: [], scores: [], scorer: Scorer.new(shop), effort }
   var lower_bound = known
   for count in 1..=largest_first.size {
     invariant lower_bound >= known and is_lower_bound(lower_bound, shop)
     invariant is_permutation(attempt.done, largest_first[..count - 1])
+    invariant attempt.scorer.is_for(shop) and attempt.effort == effort
+    invariant lower_bound <= known + min(attempt.scorer.work, effort)
 
     loop {
       decreases max(attempt.effort - attempt.scorer.work, 0)
+      invariant attempt.scorer.is_for(shop) and attempt.effort == effort
+      invariant lower_bound <= known + min(attempt.scorer.work, effort)
 
       attempt.done.clear()
       attempt.scores.clear()
@@ -55,8 +61,11 @@ pub fn raise_bound(shop: Workshop, largest_first: [Size], known: Int, effort: Si
 // as that order.
 simd fn Attempt.finish(edit self, shop: Workshop, left: [Size], target: Int) -> Verdict {
   proved require shop.has_jobs(@done) and shop.has_jobs(left) and @scores.size == @done.size
+  proved require @done.size + left.size <= shop.needs.size
+  proved require @scorer.is_for(shop) and scoring.are_in_range(@scores, shop)
   decreases left.size
-  claim @effort == old @effort
+  claim @effort == old @effort and @scorer.is_for(shop)
+  claim never panics except ["deep recursion"]
   claim result is :out_of_effort or old @scorer.work < min(@scorer.work, @effort)
   claim if result is :within_target { is_permutation(@done, old @done + left) }
   claim if result is :impossible {
@@ -74,6 +83,7 @@ simd fn Attempt.finish(edit self, shop: Workshop, left: [Size], target: Int) -> 
   if left.is_empty() { return :within_target }
 
   for at, job in left {
+    invariant @scorer.is_for(shop) and @done == old @done and @scores == old @scores
     invariant @effort == old @effort and @scorer.work > old @scorer.work
     invariant rules_out_first(at, @done, @scores, left, target, shop)
 
@@ -93,6 +103,7 @@ simd fn Attempt.finish(edit self, shop: Workshop, left: [Size], target: Int) -> 
 }
 
 inline fn tools_of(shop: Workshop, jobs: [Size]) -> ToolSet {
+  claim result.is_for(shop.tools.size)
   claim every tool: Int {
     if result.has(tool) { is_needed_by(tool, jobs, shop) }
   }

@@ -5,13 +5,16 @@ import ./tool_set { ToolSet }
 import ./workshop { Workshop }
 
 pub fn order(shop: Workshop, jobs: [Size]) -> List<Size> {
+  proved require shop.has_jobs(jobs)
   claim is_permutation(result, jobs)
+  claim never panics
 
   sizes = shop.needs.map(tools => tools.count())
   var done = List<Size>(), left = copy jobs
   while not left.is_empty() {
     decreases left.size
     invariant is_permutation(done + left, jobs)
+    invariant shop.has_jobs(done) and shop.has_jobs(left)
 
     recent = recent_tools(shop, done)
     best = left.find_min_by(job => {
@@ -27,6 +30,10 @@ pub fn order(shop: Workshop, jobs: [Size]) -> List<Size> {
 
 // Guesses what the rack holds: the tools of as many of the latest jobs as fit together.
 fn recent_tools(shop: Workshop, done: [Size]) -> ToolSet {
+  proved require shop.has_jobs(done)
+  claim result.is_for(shop.tools.size)
+  claim never panics
+
   var tools = shop.no_tools(), wider = shop.no_tools()
   for job in reverse done {
     if wider.add_all(shop.needs[job]) > shop.places { break }

@@ -15,11 +15,12 @@ pub type Groups {
 
 pub fn Groups.new(shop: Workshop) -> Groups {
   claim result.are_for(shop)
+  claim never panics
 
   var leaders = List<Size>(), leader_of = shop.listed_order()
   largest_first = shop.listed_order().sorted_by(job => -shop.needs[job].count())
   for at, job in largest_first {
-    invariant leader_of.size == shop.needs.size and shop.has_jobs(leaders)
+    invariant leader_of.size == shop.needs.size and shop.has_jobs(leaders) and leaders.size <= at
     invariant every other, leader in leader_of { covers(leader, other, shop) }
     invariant every other, leader in leader_of {
       leaders.has(leader) or leader == other and largest_first[at..].has(other)
@@ -40,6 +41,7 @@ pub fn Groups.expand(self, shop: Workshop, leader_order: [Size]) -> List<Size> {
   claim is_permutation(result, shop.listed_order())
   claim forced_swaps(result.size, shop.jobs, result, shop.places)
     <= forced_swaps(leader_order.size, shop.jobs, leader_order, shop.places)
+  claim never panics
 
   var turn_of = List.filled(@leader_of.size, 0)
   for turn, leader in leader_order {
@@ -76,7 +78,7 @@ pub fn Groups.expand(self, shop: Workshop, leader_order: [Size]) -> List<Size> {
 
 // Each of the workshop's jobs has a leader that needs all its tools.
 pub spec fn Groups.are_for(self, shop: Workshop) -> Bool {
-  shop.has_jobs(@leaders)
+  shop.can_order(@leaders)
     and @leader_of.size == shop.needs.size
     and every job, leader in @leader_of { @leaders.has(leader) and covers(leader, job, shop) }
 }

@@ -25,14 +25,16 @@ pub type Scorer {
   // The work done so far, in the units of the caller's effort.
   pub readonly work: Int = 0,
 }
+  claim @work >= 0
 
 pub fn Scorer.new(shop: Workshop) -> Scorer { Scorer { run: shop.no_tools() } }
 
-// A unit of work is reading one job's set of tools, or 256 tools' worth of a larger set.
+// A unit of work is reading one job's set of tools, or 256 tools' worth of a larger set. The count
+// stops at the largest Int, where any effort has long been spent.
 pub fn Scorer.count_work(edit self, shop: Workshop, sets: Size) {
-  claim @work >= old @work + sets and @run == old @run
+  claim @work >= min(old @work + sets, Int.max_value()) and @run == old @run
 
-  @work += sets * (1 + shop.tools.size / 256)
+  @work = @work.saturating_add(sets.saturating_mul(1 + shop.tools.size / 256))
 }
 
 // Scores doing the jobs in `done`, which has these scores, and then using the tools in `next`.
@@ -44,9 +46,13 @@ pub inline fn Scorer.score_next(
   next: ToolSet,
 ) -> Score {
   require scores.size == done.size
+  proved require @is_for(shop) and next.is_for(shop.tools.size)
+  proved require shop.can_order(done) and are_in_range(scores, shop)
+  claim @is_for(shop) and are_in_range(scores + [result], shop)
   claim is_forced(result, done, scores, next, shop)
-  claim if are_in_range(scores) { is_next(result, done, scores, next, shop) }
+  claim is_next(result, done, scores, next, shop)
   claim @work >= old @work
+  claim never panics
 
   previous = scores.last() else return Score {}
   @count_work(shop, done.size - previous.run_start + 1)
@@ -58,6 +64,7 @@ pub inline fn Scorer.score_next(
       or run_start < done.size
         and most == scores[run_start].swaps + run_size(done[run_start..], next, shop)
     invariant previous.run_start <= run_start
+    invariant @is_for(shop) and most <= previous.swaps + next.capacity()
     invariant every later in first..done.size { run_cost(later, done, scores, next, shop) <= most }
 
     total = scores[first].swaps + @run.add_all(shop.needs[done[first]])
@@ -74,12 +81,14 @@ pub inline fn Scorer.score_next(
 
 // Returns the score at each turn.
 pub fn scores_of(shop: Workshop, order: [Size]) -> List<Score> {
-  claim result.size == order.size
+  proved require shop.can_order(order)
+  claim result.size == order.size and are_in_range(result, shop)
   claim every turn, score in result { is_exact(score, turn, order, shop) }
+  claim never panics
 
   var scorer = Scorer.new(shop), scores = List<Score>()
   for turn, job in order {
-    invariant scores.size == turn and shop.has_jobs(order[..turn])
+    invariant scores.size == turn and scorer.is_for(shop) and are_in_range(scores, shop)
     invariant every earlier, score in scores { is_exact(score, earlier, order, shop) }
 
     score = scorer.score_next(shop, order[..turn], scores, shop.needs[job])
@@ -91,6 +100,7 @@ pub fn scores_of(shop: Workshop, order: [Size]) -> List<Score> {
 }
 
 pub fn swaps_of(shop: Workshop, order: [Size]) -> Int {
+  proved require shop.can_order(order)
   claim result == forced_swaps(order.size, shop.jobs, order, shop.places)
 
   scores_of(shop, order).last()?.swaps else 0
@@ -111,8 +121,17 @@ pub spec fn is_forced(
       and score.swaps == scores[first].swaps + run_size(done[first..], next, shop) - shop.places)
 }
 
-pub spec fn are_in_range(scores: [Score]) -> Bool {
-  every turn, score in scores { score.swaps >= 0 and score.run_start <= turn }
+pub spec fn Scorer.is_for(self, shop: Workshop) -> Bool { @run.is_for(shop.tools.size) }
+
+// The swaps start from 0, and neither fall nor leap. No run begins after its own turn.
+pub spec fn are_in_range(scores: [Score], shop: Workshop) -> Bool {
+  every turn, score in scores {
+    0 <= score.swaps <= shop.most_swaps(turn)
+      and score.run_start <= turn
+      and every earlier in 0..turn {
+        0 <= score.swaps - scores[earlier].swaps <= shop.most_swaps(turn) - shop.most_swaps(earlier)
+      }
+  }
 }
 
 // The score comes from the costliest of the runs that begin no earlier than the last score's.

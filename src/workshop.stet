@@ -3,6 +3,10 @@
 import ./rules { Job, has_no_repeats }
 import ./tool_set { ToolSet }
 
+// The sets have a bit for each job and tool, and this many would fill 128 pebibytes. So the limit
+// stops nothing that could have run, and it keeps every count of swaps within an Int.
+const max_bits = 1 << 60
+
 pub type Workshop {
   pub readonly places: Size,
   // A tool's number is its position here.
@@ -24,11 +28,14 @@ pub type Workshop {
   // No need is left out either, so a score is never too low.
   claim every set in @needs { set.is_for(@tools.size) }
   claim every job, set in @needs { has_numbers_of(set, @jobs[job].tools, @tools) }
+  claim @needs.size * @tools.size <= max_bits
 
 pub fn Workshop.new(jobs: [Job], places: Size) -> Workshop {
   claim result.places == places and result.jobs == jobs
+  claim never panics except [too_large_for_memory]
 
   tools = Set.of(jobs.flat_map(job => job.tools)).keys()
+  if i128(jobs.size) * i128(tools.size) > max_bits { too_large_for_memory() }
   numbers = numbers_of(tools)
   Workshop {
     places,
@@ -37,6 +44,8 @@ pub fn Workshop.new(jobs: [Job], places: Size) -> Workshop {
     jobs: proof_only(jobs),
   }
 }
+
+pub fn too_large_for_memory() -> never { panic("there are too many jobs and tools for any memory") }
 
 pub fn Workshop.listed_order(self) -> List<Size> { List.filled_by(@needs.size, job => Size(job)) }
 
@@ -54,6 +63,7 @@ fn numbers_of(tools: [Text]) -> Map<Text, Size> {
 }
 
 fn numbered(tools: [Text], numbers: Map<Text, Size>) -> ToolSet {
+  proved require every tool in tools { numbers.get(tool) is some(number) and number < numbers.size }
   claim result.is_for(numbers.size)
   claim every tool in tools { numbers.get(tool) is some(number) and result.has(number) }
   claim every number: Int {
@@ -63,10 +73,7 @@ fn numbered(tools: [Text], numbers: Map<Text, Size>) -> ToolSet {
   }
 
   var set = ToolSet.empty(numbers.size)
-  for tool in tools {
-    set.add(numbers.get(tool) else panic("every tool has a number"))
-  }
-
+  for tool in tools { set.add(numbers[tool]) }
   set
 }
 
@@ -80,6 +87,18 @@ pub spec fn has_numbers_of(set: ToolSet, needed: [Text], tools: [Text]) -> Bool 
   every tool in needed {
     any number, name in tools { name == tool and set.has(number) }
   }
+}
+
+// The same, and there are no more of them than there are jobs.
+pub spec fn Workshop.can_order(self, jobs: [Size]) -> Bool {
+  @has_jobs(jobs) and jobs.size <= @needs.size
+}
+
+// A bound on the swaps of this many turns, which is only meant to rule out overflow.
+pub spec fn Workshop.most_swaps(self, turns: Int) -> Int {
+  claim if 0 <= turns <= @needs.size { 0 <= result <= 2 * max_bits }
+
+  turns * (@tools.size + 64)
 }
 
 pub spec fn Workshop.all_fit(self) -> Bool {
