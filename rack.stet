@@ -3,6 +3,8 @@
 
 pub module
 
+must only panic explicitly
+
 import ./src/proofs/forced
 import ./src/proofs/runs
 import ./src/rules
@@ -99,6 +101,9 @@ pub fn plan(jobs: [Job], places: Size, options: Options = Options {}) -> Plan fa
   claim if succeeds and options.effort == 0 { rules.is_as_listed(result.steps) }
 
   claim terminates
+
+  // It can only panic for want of memory or of stack.
+  claim never panics except [workshop.too_large_for_memory, "deep recursion"]
 
   oversized = oversized_jobs(jobs, places)
   if not oversized.is_empty() {

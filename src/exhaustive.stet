@@ -103,6 +103,7 @@ simd fn Attempt.finish(edit self, shop: Workshop, left: [Size], target: Int) -> 
 }
 
 inline fn tools_of(shop: Workshop, jobs: [Size]) -> ToolSet {
+  proved require shop.has_jobs(jobs)
   claim result.is_for(shop.tools.size)
   claim every tool: Int {
     if result.has(tool) { is_needed_by(tool, jobs, shop) }

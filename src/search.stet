@@ -19,8 +19,10 @@ pub fn best_order(shop: Workshop, effort: Size, seed: Int) -> Found {
   claim result.order == shop.listed_order()
     or forced_swaps(shop.needs.size, shop.jobs, result.order, shop.places)
       < forced_swaps(shop.needs.size, shop.jobs, shop.listed_order(), shop.places)
+  claim forced_swaps(shop.needs.size, shop.jobs, result.order, shop.places) <= Int.max_value()
   claim if effort == 0 { result.order == shop.listed_order() }
   claim result.lower_bound >= 0 and is_lower_bound(result.lower_bound, shop)
+  claim never panics except ["deep recursion"]
 
   listed = shop.listed_order()
   listed_swaps = swaps_of(shop, listed)

@@ -21,6 +21,8 @@ pub fn steps_for(jobs: [Job], order: [Size], places: Size) -> List<Step> {
     }
   }
 
+  claim never panics
+
   uses = Timetable.new(jobs, order)
   var steps = List<Step>(), rack = List<Text>()
   for turn in 0..order.size {

@@ -44,7 +44,7 @@ pub proof fn next_use_is_first(
   jobs: [Job],
   order: [Size],
 ) {
-  require uses.is_for(jobs, order), from <= order.size
+  require uses.is_for(jobs, order), from <= order.size, tool.size <= Size.max_items()
   claim from <= uses.next_use(tool, from) <= order.size
   claim uses.next_use(tool, from) == order.size
     or is_needed(tool, uses.next_use(tool, from), jobs, order)

@@ -13,6 +13,7 @@ pub fn ToolSet.empty(tool_count: Size) -> ToolSet {
 }
 
 pub fn ToolSet.add(edit self, tool: Size) {
+  proved require tool < @capacity()
   claim @capacity() == (old self).capacity()
   claim every other: Int { @has(other) == (other == tool or (old self).has(other)) }
 

@@ -28,7 +28,22 @@ fn check(jobs: [Job], places: Size) {
   Console.print("{jobs.size} jobs: {plan.swaps} swaps, down from {listed.swaps}")
 }
 
+// Every pair of 50 tools is a job, and they all fit in the rack together. So trying every order
+// never has to turn back, and recurses as deep as the effort allows.
+fn check_deepest_search() {
+  var pairs = List<Job>()
+  for a in 0..50 {
+    for b in 0..a {
+      pairs.push(Job { name: "pair", tools: ["tool {a}", "tool {b}"] })
+    }
+  }
+
+  plan = rack.plan(pairs + [Job { name: "odd one", tools: ["other"] }] + pairs, 50)
+  if plan.swaps != 1 or plan.lower_bound != 1 { panic("the odd job should cost one swap") }
+}
+
 fn main() {
+  check_deepest_search()
   check(random_jobs(100, 60), 20)
   check(random_jobs(10_000, 1000), 20)
 }
