@@ -40,6 +40,12 @@ test "jobs that fill the rack cost a swap each, even with smaller jobs among the
     == 7
 }
 
+test "a small job that's a cheap neighbor for all the rest doesn't hide what they cost" {
+  // Any of the large jobs takes two swaps after another, but only one after "z".
+  jobs = jobs_of("abcd abef abgh cdef cdgh efgh z")
+  expect rack.plan(jobs, 4, Options { effort: 1 }).lower_bound == 8
+}
+
 test "the search stops once it meets the lower bound" {
   plan = rack.plan(jobs_of("ab cd bc ef de"), 2, Options { effort: 1 << 56 })
   expect plan.swaps == 4 and plan.lower_bound == 4

@@ -61,6 +61,10 @@ test "jobs that share tools are brought together" {
   expect rack.plan(jobs, 2, brief).swaps == 4
 }
 
+test "the first order follows the shared tools, even with no effort left to improve it" {
+  expect rack.plan(jobs_of("ab ef cd gh bc fg de ha"), 2, Options { effort: 1 }).swaps == 7
+}
+
 test "an order that can't be improved is left as it is" {
   expect rack.plan(jobs_of("a ef de cd bc ab"), 6, brief).order() == [0, 1, 2, 3, 4, 5]
 }
