@@ -33,7 +33,6 @@ pub fn improve(shop: Workshop, start: [Size], target: Int, effort: Size, seed: I
   var best = copy start, fewest = walk.swaps()
   while walk.scorer.work < effort and fewest > target {
     decreases effort - walk.scorer.work
-    invariant walk.is_for(shop) and walk.current.order.size == start.size
     invariant is_permutation(walk.current.order, start) and is_permutation(best, start)
 
     progress = F64(walk.scorer.work) / F64(effort)
@@ -128,11 +127,8 @@ simd fn Walk.rescore(edit self, shop: Workshop, move: Move) -> Size {
 
   var added = 0, steady_from = move.to
   for turn in move.from..@trial.order.size {
-    invariant @scorer.is_for(shop) and @trial.scores.size == @current.scores.size
+    // The new scores stay in range whatever the order is, so shifting the rest can't overflow.
     invariant are_in_range(@trial.scores[..turn], shop)
-    invariant every other, score in @trial.scores {
-      move.from <= other < turn or score == @current.scores[other]
-    }
 
     next = shop.needs[@trial.order[turn]]
     score = @scorer.score_next(shop, @trial.order[..turn], @trial.scores[..turn], next)

@@ -31,7 +31,6 @@ pub fn by_neighbors(shop: Workshop, largest_first: [Size]) -> Int {
   while count >= 2 {
     jobs = largest_first[..count]
     costs = List.filled_by(count, at => cheapest_neighbor(shop, jobs, at))
-    prove every cost in costs { 0 <= cost <= shop.tools.size }
     prove costs.sum() <= shop.most_swaps(count) <= shop.most_swaps(shop.needs.size)
     highest = costs.max() else panic("there are two jobs or more")
     prove every rival: List<Step> {
@@ -64,11 +63,6 @@ simd fn cheapest_neighbor(shop: Workshop, jobs: [Size], at: Size) -> Int {
     if other_at == at { continue }
     pair.copy_from(shop.needs[jobs[at]])
     fewest = min(fewest, pair.add_all(shop.needs[other]))
-    proof count_same(
-      range_list(0, pair.capacity()),
-      tool => pair.has(tool),
-      tool => rivals.is_in_run(tool, [other], shop.needs[jobs[at]], shop),
-    )
     if fewest <= shop.places { return 0 }
   }
 

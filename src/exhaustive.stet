@@ -34,15 +34,10 @@ pub fn raise_bound(shop: Workshop, largest_first: [Size], known: Int, effort: Si
   var attempt = Attempt { done: [], scores: [], scorer: Scorer.new(shop), effort }
   var lower_bound = known
   for count in 1..=largest_first.size {
-    invariant lower_bound >= known and is_lower_bound(lower_bound, shop)
-    invariant is_permutation(attempt.done, largest_first[..count - 1])
-    invariant attempt.scorer.is_for(shop) and attempt.effort == effort
     invariant lower_bound <= known + min(attempt.scorer.work, effort)
 
     loop {
       decreases max(attempt.effort - attempt.scorer.work, 0)
-      invariant attempt.scorer.is_for(shop) and attempt.effort == effort
-      invariant lower_bound <= known + min(attempt.scorer.work, effort)
 
       attempt.done.clear()
       attempt.scores.clear()

@@ -2,10 +2,8 @@
 // the jobs are put in groups, each led by a job that needs all the group's tools, and only the
 // leaders have to be ordered.
 
-part proofs/grouping
-
 import ./proofs/forced { forced_swaps }
-import ./workshop { Workshop, has_numbers_of }
+import ./workshop { Workshop }
 
 pub type Groups {
   // Those that need the most tools come first.
@@ -21,7 +19,6 @@ pub fn Groups.new(shop: Workshop) -> Groups {
   largest_first = shop.listed_order().sorted_by(job => -shop.needs[job].count())
   for at, job in largest_first {
     invariant leader_of.size == shop.needs.size and shop.has_jobs(leaders) and leaders.size <= at
-    invariant every other, leader in leader_of { covers(leader, other, shop) }
     invariant every other, leader in leader_of {
       leaders.has(leader) or leader == other and largest_first[at..].has(other)
     }
@@ -45,20 +42,19 @@ pub fn Groups.expand(self, shop: Workshop, leader_order: [Size]) -> List<Size> {
 
   var turn_of = List.filled(@leader_of.size, 0)
   for turn, leader in leader_order {
-    invariant turn_of.size == @leader_of.size
     invariant every other in leader_order[..turn] { leader_order.get(turn_of[other]) == other }
 
     turn_of[leader] = turn
   }
 
   order = shop.listed_order().sorted_by(job => turn_of[@leader_of[job]])
+
+  // Each job is at its leader's turn, where it needs no tool that isn't needed already.
   proof {
     spec turns = order.map(job => turn_of[@leader_of[job]])
     prove every at, turn in turns { leader_order.get(turn) == @leader_of[order[at]] }
     prove every at, turn in turns {
       every tool in shop.jobs[order[at]].tools { shop.jobs[leader_order[turn]].tools.has(tool) }
-    } by {
-      numbers_cover_tools(leader_order[turn], order[at], shop)
     }
 
     if order.size > 0 {

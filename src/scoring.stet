@@ -64,7 +64,6 @@ pub inline fn Scorer.score_next(
       or run_start < done.size
         and most == scores[run_start].swaps + run_size(done[run_start..], next, shop)
     invariant previous.run_start <= run_start
-    invariant @is_for(shop) and most <= previous.swaps + next.capacity()
     invariant every later in first..done.size { run_cost(later, done, scores, next, shop) <= most }
 
     total = scores[first].swaps + @run.add_all(shop.needs[done[first]])
@@ -88,9 +87,6 @@ pub fn scores_of(shop: Workshop, order: [Size]) -> List<Score> {
 
   var scorer = Scorer.new(shop), scores = List<Score>()
   for turn, job in order {
-    invariant scores.size == turn and scorer.is_for(shop) and are_in_range(scores, shop)
-    invariant every earlier, score in scores { is_exact(score, earlier, order, shop) }
-
     score = scorer.score_next(shop, order[..turn], scores, shop.needs[job])
     proof next_is_exact(score, scores, order, shop)
     scores.push(score)

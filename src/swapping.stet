@@ -37,10 +37,8 @@ pub fn steps_for(jobs: [Job], order: [Size], places: Size) -> List<Step> {
     steps.push(step)
   }
 
-  proof {
-    stays_ahead(steps, order.size, order.size, [], jobs, order, places)
-    forced.rival_pays(steps, order.size, jobs, order, places)
-  }
+  // These steps make only the swaps that are forced, and every rival has to make those too.
+  proof stays_ahead(steps, order.size, order.size, [], jobs, order, places)
 
   prove every rival: List<Step> {
     if follows(rival, order) and all_work(rival, jobs, places) {

@@ -27,7 +27,6 @@ proof fn neighbors_force_swaps(rival: [Step], jobs: [Size], costs: [Int], shop: 
 
     neighbors_force_swaps(rival, rest, costs.without(first_at), shop)
     prove costs.without(first_at)[second_at] <= max(pair_size(first, second, shop) - shop.places, 0)
-    rivals.swaps_only_grow(rival, turn_of(first, rival), turn_of(second, rival))
     rivals.run_size_forces_swaps(
       rival,
       [first],

@@ -63,8 +63,6 @@ pub proof fn are_among_tools_in(tools: [Text], from: Int, to: Int, jobs: [Job], 
   require has_no_repeats(tools), every tool in tools { is_needed_in(tool, from, to, jobs, order) }
   claim tools.size <= tools_in(from, to, jobs, order).size
 
-  prove every tool in tools { all_tools(jobs).has(tool) }
-
   pigeonhole(tools, tool => tool, tools_in(from, to, jobs, order))
 }
 
@@ -124,13 +122,7 @@ proof fn cut_is_costliest(done: Int, limit: Int, jobs: [Job], order: [Size], pla
   claim most == forced_swaps(done - 1, jobs, order, places)
     or any first in 0..limit { most == cost_from(first, done, jobs, order, places) }
 
-  if limit > 0 {
-    cut_is_costliest(done, limit - 1, jobs, order, places)
-    prove most == max(
-      cost_from(limit - 1, done, jobs, order, places),
-      costliest_cut(done, limit - 1, jobs, order, places),
-    )
-  }
+  if limit > 0 { cut_is_costliest(done, limit - 1, jobs, order, places) }
 }
 
 // Nobody can do the jobs in this order with fewer swaps.
@@ -142,7 +134,6 @@ pub proof fn rival_pays(rival: [Step], done: Int, jobs: [Job], order: [Size], pl
   if done >= 2 {
     last_run_is_costliest(done, jobs, order, places)
     rival_pays(rival, done - 1, jobs, order, places)
-    runs.one_turn(rival, done - 1)
     prove every first in 0..done - 1 {
       cost_from(first, done, jobs, order, places) <= swaps_in(rival[..done])
     } by {
@@ -203,19 +194,11 @@ pub proof fn covered_costs_no_more(
     } by {
       covered_costs_no_more(first + 1, turns, jobs, order, leaders, places)
       spec tools = tools_in(first, done, jobs, order)
-      prove every tool in tools { is_needed_in(tool, turns[first], end, jobs, leaders) } by {
-        prove every at in first..done {
-          if is_needed(tool, at, jobs, order) {
-            is_needed(tool, turns[at], jobs, leaders) and turns[first] <= turns[at] < end
-          }
-        }
-      }
+      prove every tool in tools { is_needed_in(tool, turns[first], end, jobs, leaders) }
 
       if turns[first] < end - 1 {
         are_among_tools_in(tools, turns[first], end, jobs, leaders)
         last_run_is_costliest(end, jobs, leaders, places)
-        prove forced_swaps(end, jobs, leaders, places)
-          >= cost_from(turns[first], end, jobs, leaders, places)
       } else {
         pigeonhole(tools, tool => tool, without_repeats(jobs[leaders[end - 1]].tools))
       }

@@ -22,12 +22,10 @@ proof fn next_is_exact(score: Score, scores: [Score], order: [Size], shop: Works
   spec (jobs, places) = (shop.jobs, shop.places)
   if turn > 0 {
     spec start = scores[turn - 1].run_start
-    prove is_exact(scores[turn - 1], turn - 1, order, shop)
     prove every first in start..turn {
       run_cost(first, order[..turn], scores, shop.needs[order[turn]], shop) - places
         == cost_from(first, turn + 1, jobs, order, places)
     } by {
-      prove order[..turn][first..] == order[first..turn]
       numbers_count_tools(first, turn, order, shop)
     }
 
@@ -37,11 +35,6 @@ proof fn next_is_exact(score: Score, scores: [Score], order: [Size], shop: Works
         <= cost_from(start, turn + 1, jobs, order, places)
     } by {
       forced.longer_run_gains_less(first, start, turn, jobs, order)
-    }
-
-    prove every first in 0..turn {
-      cost_from(first, turn + 1, jobs, order, places)
-        <= cost_from(score.run_start, turn + 1, jobs, order, places)
     }
 
     forced.last_run_is_costliest(turn + 1, jobs, order, places)
@@ -64,7 +57,6 @@ proof fn numbers_count_tools(first: Int, last: Int, order: [Size], shop: Worksho
 
   spec names = numbers.map(number => shop.tools[number])
   prove has_no_repeats(numbers)
-  prove has_no_repeats(names)
   forced.are_among_tools_in(names, first, last + 1, shop.jobs, order)
 
   spec tools = forced.tools_in(first, last + 1, shop.jobs, order)

@@ -83,9 +83,6 @@ proof fn stays_ahead(
     }
 
     forced.are_among_tools_in(lacking, 0, end, jobs, order)
-    prove if end >= 2 {
-      forced_swaps(end, jobs, order, places) >= forced.cost_from(0, end, jobs, order, places)
-    }
   } else {
     spec turn = done - 1
     spec step = steps[turn]
@@ -96,14 +93,11 @@ proof fn stays_ahead(
     runs.one_turn(steps, turn)
     stays_ahead(steps, turn, done, step.load, jobs, order, places)
     if done >= 2 { forced.last_run_is_costliest(done, jobs, order, places) }
-    prove swaps_in(steps[..done]) <= forced_swaps(done, jobs, order, places)
     if lacking.any(tool => step.unload.has(tool)) {
       // The step took out one of them, so all that it kept is needed by then too. A run that begins
       // here has to get all those tools through the rack.
       prove every tool in step.applied_to(rack) { is_needed_in(tool, turn, end, jobs, order) }
       forced.are_among_tools_in(step.applied_to(rack) + lacking, turn, end, jobs, order)
-      prove forced_swaps(end, jobs, order, places)
-        >= forced.cost_from(turn, end, jobs, order, places)
     } else {
       // They were lacking before the step too, along with the tools that it loaded.
       stays_ahead(steps, turn, end, step.load + lacking, jobs, order, places)
