@@ -54,7 +54,7 @@ With the default effort, a dozen jobs or so usually get a best order, and a lowe
 Unless the effort is 0, there's also some setup that it doesn't limit, and that grows with the square of the number of jobs. With 1,000 tools and 20 places, 10,000 jobs took 2 seconds in all, and 50,000 took 90.
 
 ## What's proved
-These hold for any jobs, rack and options. The claims are on `plan` in rack.stet, and their terms are in src/rules.stet.
+These hold for any jobs, rack and options. The claims are on `plan` and `Plan.order` in rack.stet, and their terms are in src/rules.stet.
 - Every job is done exactly once and finds all its tools, and the rack never holds more than fit. No step takes out a tool that isn't there, or puts in one that is.
 - A tool is only put in just before a job that needs it. Tools are only taken out to make room, so a step that takes any out leaves the rack full.
 - `order()` is the order of the steps.
