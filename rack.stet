@@ -102,8 +102,8 @@ pub fn plan(jobs: [Job], places: Size, options: Options = Options {}) -> Plan fa
 
   claim terminates
 
-  // It can only panic for want of memory or of stack.
-  claim never panics except [workshop.too_large_for_memory, "deep recursion"]
+  // It can only panic for want of memory.
+  claim never panics except [workshop.too_large_for_memory]
 
   oversized = oversized_jobs(jobs, places)
   if not oversized.is_empty() {

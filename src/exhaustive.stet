@@ -29,7 +29,7 @@ pub fn raise_bound(shop: Workshop, largest_first: [Size], known: Int, effort: Si
   proved require known <= shop.most_swaps(shop.needs.size)
   claim result.lower_bound >= known and is_lower_bound(result.lower_bound, shop)
   claim if result.best is some(best) { is_permutation(best, largest_first) }
-  claim never panics except ["deep recursion"]
+  claim never panics
 
   var attempt = Attempt { done: [], scores: [], scorer: Scorer.new(shop), effort }
   var lower_bound = known
@@ -60,7 +60,7 @@ simd fn Attempt.finish(edit self, shop: Workshop, left: [Size], target: Int) -> 
   proved require @scorer.is_for(shop) and scoring.are_in_range(@scores, shop)
   decreases left.size
   claim @effort == old @effort and @scorer.is_for(shop)
-  claim never panics except ["deep recursion"]
+  claim never panics
   claim result is :out_of_effort or old @scorer.work < min(@scorer.work, @effort)
   claim if result is :within_target { is_permutation(@done, old @done + left) }
   claim if result is :impossible {

@@ -22,7 +22,7 @@ pub fn best_order(shop: Workshop, effort: Size, seed: Int) -> Found {
   claim forced_swaps(shop.needs.size, shop.jobs, result.order, shop.places) <= Int.max_value()
   claim if effort == 0 { result.order == shop.listed_order() }
   claim result.lower_bound >= 0 and is_lower_bound(result.lower_bound, shop)
-  claim never panics except ["deep recursion"]
+  claim never panics
 
   listed = shop.listed_order()
   listed_swaps = swaps_of(shop, listed)
