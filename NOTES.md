@@ -12,7 +12,7 @@
 6. A job that needs more tools than fit is named and refused, and nothing else is refused.
 7. The returned order never has more swaps than the listed one, and is the listed one unless it has fewer.
 8. A tool is only loaded just before a job that needs it, and only unloaded to make room.
-9. The call ends, and doesn't panic unless it runs out of memory or stack.
+9. The call ends, and doesn't panic unless it runs out of memory.
 
 ## Other rules
 - The last tools stay in the rack.

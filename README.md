@@ -63,16 +63,15 @@ These hold for any jobs, rack and options. The claims are on `plan` and `Plan.or
 - No way of doing the jobs in any order has fewer swaps than `lower_bound`, which is between 0 and `swaps`.
 - The call fails just when some job needs more tools than fit, and so never when there is a way to do the jobs. The failure gives the rack's size, and lists each such job once, in your order, with its name and its number of different tools. It lists no others.
 - With an effort of 0 the jobs keep your order, and with any effort the call comes to an end.
-- The call can't panic, unless it runs out of memory or stack. No index is out of range, and no sum overflows.
+- The call can't panic, unless it runs out of memory. No index is out of range, no sum overflows, and nothing recurses.
 
 ## Where the proofs stop
 - **Memory.** The call keeps a bit for each job and tool. It checks that there are no more than 2^60 of those, which no machine could hold, and panics if there are. That's the one call of `panic` that `stet add` reports.
-- **Stack.** Trying every order recurses once for each job, and its depth isn't proved. Getting n jobs deep takes an effort of over n³/3, so the default stays under 1,000 levels. That's one of the two guards that `stet add` reports. The other is on a count, and is proved never to fail.
+- **One guard.** `stet add` reports a guard on a count. It's proved never to fail.
 - **Time.** The call is proved to end, but not how soon.
 - The proofs take the claims of Stet's own libraries as given, such as those on sorting and random numbers.
 
 ## What's only tested
 - How good the order is, beyond being no worse than yours, and how close the lower bound comes. Short lists are compared with a model that tries every rack in every order.
 - That the same jobs and options give the same plan.
-- That a list which recurses about as deep as the default effort allows fits on a native program's stack.
 - The wording of the failure's message.

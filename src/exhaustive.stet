@@ -14,15 +14,22 @@ import ./scoring { Score, Scorer }
 import ./tool_set { ToolSet }
 import ./workshop { Workshop }
 
-// Each call of `finish` takes about as long as this many units of work, besides the sets it reads.
-const call_overhead = 10
+// Visiting a beginning takes about as long as this many units of work, besides the sets it reads.
+const visit_overhead = 10
 
 pub data Outcome { lower_bound: Int, best: List<Size>? }
 
-type Verdict = within_target | impossible | out_of_effort
+type Verdict = within_target(List<Size>) | impossible | out_of_effort
 
-// The beginning of an order, and its scores.
-type Attempt { done: List<Size>, scores: List<Score>, scorer: Scorer, effort: Size }
+// The beginning of an order, its scores, and the jobs that are left. The search backs up through
+// this and doesn't recurse, since it can get deeper than a small stack allows.
+type Attempt {
+  done: List<Size> = [],
+  scores: List<Score> = [],
+  // The position that each job in `done` had in `left`.
+  taken_from: List<Size> = [],
+  left: List<Size>,
+}
 
 pub fn raise_bound(shop: Workshop, largest_first: [Size], known: Int, effort: Size) -> Outcome {
   proved require shop.can_order(largest_first) and is_lower_bound(known, shop)
@@ -31,70 +38,93 @@ pub fn raise_bound(shop: Workshop, largest_first: [Size], known: Int, effort: Si
   claim if result.best is some(best) { is_permutation(best, largest_first) }
   claim never panics
 
-  var attempt = Attempt { done: [], scores: [], scorer: Scorer.new(shop), effort }
-  var lower_bound = known
+  var scorer = Scorer.new(shop), lower_bound = known, best = List<Size>()
   for count in 1..=largest_first.size {
-    invariant lower_bound <= known + min(attempt.scorer.work, effort)
+    invariant lower_bound <= known + min(scorer.work, effort)
 
     loop {
-      decreases max(attempt.effort - attempt.scorer.work, 0)
+      decreases max(effort - scorer.work, 0)
 
-      attempt.done.clear()
-      attempt.scores.clear()
-      match attempt.finish(shop, largest_first[..count], lower_bound) {
-        :within_target => break
+      match try_orders(shop, largest_first[..count], lower_bound, edit scorer, effort) {
+        :within_target(order) => {
+          best = order
+          break
+        }
         :impossible => lower_bound += 1
         :out_of_effort => return Outcome { lower_bound, best: none }
       }
     }
   }
 
-  Outcome { lower_bound, best: attempt.done }
+  Outcome { lower_bound, best }
 }
 
-// Tries to do the jobs that are left with at most `target` swaps in all. If it can, `done` ends up
-// as that order.
-simd fn Attempt.finish(edit self, shop: Workshop, left: [Size], target: Int) -> Verdict {
-  proved require shop.has_jobs(@done) and shop.has_jobs(left) and @scores.size == @done.size
-  proved require @done.size + left.size <= shop.needs.size
-  proved require @scorer.is_for(shop) and scoring.are_in_range(@scores, shop)
-  decreases left.size
-  claim @effort == old @effort and @scorer.is_for(shop)
+// Looks for an order of the jobs that has at most `target` swaps.
+simd fn try_orders(
+  shop: Workshop,
+  jobs: [Size],
+  target: Int,
+  edit scorer: Scorer,
+  effort: Size,
+) -> Verdict {
+  proved require shop.can_order(jobs) and scorer.is_for(shop)
+  claim scorer.is_for(shop)
   claim never panics
-  claim result is :out_of_effort or old @scorer.work < min(@scorer.work, @effort)
-  claim if result is :within_target { is_permutation(@done, old @done + left) }
-  claim if result is :impossible {
-    @done == old @done and @scores == old @scores and rules_out(@done, @scores, left, target, shop)
+  claim result is :out_of_effort or old scorer.work < min(scorer.work, effort)
+  claim if result is :within_target(order) { is_permutation(order, jobs) }
+  claim if result is :impossible { is_lower_bound(target + 1, shop) }
+
+  var attempt = Attempt { left: jobs }
+  while scorer.work < effort {
+    decreases effort - scorer.work
+    invariant attempt.is_for(jobs, target, shop)
+    invariant scorer.is_for(shop) and scorer.work >= old scorer.work
+
+    scorer.count_work(shop, attempt.left.size + visit_overhead)
+
+    // In any order, the jobs that are left cost at least as much as one job with all their tools.
+    tools = tools_of(shop, attempt.left)
+    least = scorer.score_next(shop, attempt.done, attempt.scores, tools)
+    proof every_finish_costs(least, attempt.done, attempt.scores, attempt.left, tools, shop)
+    is_hopeless = least.swaps > target
+    if not is_hopeless and attempt.left.is_empty() { return :within_target(attempt.done) }
+
+    // The jobs before this position in `left` are ruled out as the next one.
+    var next: Size = if is_hopeless { attempt.left.size } else { 0 }
+    while next == attempt.left.size {
+      decreases attempt.done.size
+      invariant attempt.is_for(jobs, target, shop) and attempt.has_ruled_out(next, target, shop)
+
+      if attempt.done.is_empty() { return :impossible }
+      spec score = attempt.scores[attempt.done.size - 1]
+      at = attempt.back_up()
+      proof one_more_is_ruled_out(
+        at, score, attempt.done, attempt.scores, attempt.left, target, shop,
+      )
+      next = at + 1
+    }
+
+    job = attempt.left[next]
+    attempt.go_on(next, scorer.score_next(shop, attempt.done, attempt.scores, shop.needs[job]))
   }
 
-  if @scorer.work >= @effort { return :out_of_effort }
-  @scorer.count_work(shop, left.size + call_overhead)
+  :out_of_effort
+}
 
-  // In any order, the jobs that are left cost at least as much as one job with all their tools.
-  tools = tools_of(shop, left)
-  least = @scorer.score_next(shop, @done, @scores, tools)
-  proof every_finish_costs(least, @done, @scores, left, tools, shop)
-  if least.swaps > target { return :impossible }
-  if left.is_empty() { return :within_target }
+// Does the job at this position in `left`.
+inline fn Attempt.go_on(edit self, at: Size, score: Score) {
+  @done.push(@left.remove(at))
+  @scores.push(score)
+  @taken_from.push(at)
+}
 
-  for at, job in left {
-    invariant @scorer.is_for(shop) and @done == old @done and @scores == old @scores
-    invariant @effort == old @effort and @scorer.work > old @scorer.work
-    invariant rules_out_first(at, @done, @scores, left, target, shop)
-
-    score = @scorer.score_next(shop, @done, @scores, shop.needs[job])
-    @scores.push(score)
-    @done.push(job)
-
-    // allow(deep-input): getting n jobs deep takes over n^3 / 6 work, so the effort keeps it shallow.
-    verdict = @finish(shop, left[..at] + left[at + 1..], target)
-    if verdict is not :impossible { return verdict }
-    @scores.truncate(@scores.size - 1)
-    @done.truncate(@done.size - 1)
-    proof one_more_is_ruled_out(at, score, @done, @scores, left, target, shop)
-  }
-
-  :impossible
+// Puts the last job back in `left`, and returns its position there.
+inline fn Attempt.back_up(edit self) -> Size {
+  last = @done.size - 1
+  at = @taken_from.remove(last)
+  @left.insert(at, @done.remove(last))
+  @scores.truncate(last)
+  at
 }
 
 inline fn tools_of(shop: Workshop, jobs: [Size]) -> ToolSet {

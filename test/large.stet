@@ -29,7 +29,7 @@ fn check(jobs: [Job], places: Size) {
 }
 
 // Every pair of 50 tools is a job, and they all fit in the rack together. So trying every order
-// never has to turn back, and recurses as deep as the effort allows.
+// never has to turn back, and goes as deep as the effort allows.
 fn check_deepest_search() {
   var pairs = List<Job>()
   for a in 0..50 {

@@ -41,6 +41,47 @@ spec fn rules_out_first(
   }
 }
 
+// What holds between the steps of a search for an order of these jobs.
+spec fn Attempt.is_for(self, jobs: [Size], target: Int, shop: Workshop) -> Bool {
+  is_permutation(@done + @left, jobs)
+    and @done.size + @left.size <= shop.needs.size
+    and shop.has_jobs(@done)
+    and shop.has_jobs(@left)
+    and @scores.size == @done.size == @taken_from.size
+    and scoring.are_in_range(@scores, shop)
+    and skips_nothing(@done, @scores, @taken_from, @left, target, shop)
+}
+
+// No rival meets the target by going on with one of the first `count` jobs that are left. If those
+// are all of them, no rival that begins this way does.
+spec fn Attempt.has_ruled_out(self, count: Int, target: Int, shop: Workshop) -> Bool {
+  0 <= count <= @left.size
+    and rules_out_first(count, @done, @scores, @left, target, shop)
+    and if count == @left.size { rules_out(@done, @scores, @left, target, shop) }
+}
+
+// Each job in `done` was only taken once those before it in `left` had been ruled out.
+spec fn skips_nothing(
+  done: [Size],
+  scores: [Score],
+  taken_from: [Size],
+  left: [Size],
+  target: Int,
+  shop: Workshop,
+) -> Bool {
+  decreases done.size
+
+  if done.is_empty() { return true }
+  last = done.size - 1
+  if scores.size != done.size or taken_from.size != done.size { return false }
+  (job, at) = (done[last], taken_from[last])
+  if at > left.size or job >= shop.needs.size { return false }
+  left_before = left[..at] + [job] + left[at..]
+  scoring.is_forced(scores[last], done[..last], scores[..last], shop.needs[job], shop)
+    and rules_out_first(at, done[..last], scores[..last], left_before, target, shop)
+    and skips_nothing(done[..last], scores[..last], taken_from[..last], left_before, target, shop)
+}
+
 // By the turn when the rival has done the later jobs, it has made the swaps that were scored for
 // their tools.
 proof fn rival_pays(
@@ -129,7 +170,7 @@ proof fn one_more_is_ruled_out(
   } by {
     rival_pays(rival, score, done, scores, [job], shop.needs[job], turn_of(job, rival), shop)
 
-    // So it's one of the rivals that the deeper call ruled out.
+    // So it's one of the rivals that were ruled out after that job.
     prove begins_with(rival, done + [job], scores + [score], left[..at] + left[at + 1..])
   }
 }
