@@ -51,7 +51,9 @@ The options may be left out, or given as in `rack.Options { effort: 0 }`.
 ## What to expect
 With the default effort, a dozen jobs or so usually get a best order, and a lower bound that says so. Longer lists get a good order, by simulated annealing. Their lower bound can be far below the best order's swaps, so a gap doesn't mean that a better order exists. From about a hundred jobs, more effort finds fewer swaps.
 
-Unless the effort is 0, there's also some setup that it doesn't limit, and that grows with the square of the number of jobs. With 1,000 tools and 20 places, 10,000 jobs took 2 seconds in all, and 50,000 took 90.
+There's no search if the effort is 0, or if your order loads no tool twice. The time then grows with the number of jobs times the places that they fill. With 20 places, 100,000 jobs took under 2 seconds.
+
+A search has some setup that the effort doesn't limit, and that grows with the square of the number of jobs. With 1,000 tools and 20 places, 10,000 jobs took 2 seconds in all, and 50,000 took 90.
 
 ## What's proved
 These hold for any jobs, rack and options. The claims are on `plan` and `Plan.order` in rack.stet, and their terms are in src/rules.stet.
@@ -66,7 +68,7 @@ These hold for any jobs, rack and options. The claims are on `plan` and `Plan.or
 - The call can't panic, unless it runs out of memory. No index is out of range, no sum overflows, and nothing recurses.
 
 ## Where the proofs stop
-- **Memory.** The call keeps a bit for each job and tool. It checks that there are no more than 2^60 of those, which no machine could hold, and panics if there are. That's the one call of `panic` that `stet add` reports.
+- **Memory.** A search keeps a bit for each job and tool. The call checks that there are no more than 2^60 of those, and that the number of swaps fits in an Int. It panics otherwise, but no machine could hold that much. That's the one call of `panic` that `stet add` reports.
 - **One guard.** `stet add` reports a guard on a count. It's proved never to fail.
 - **Time.** The call is proved to end, but not how soon.
 - The proofs take the claims of Stet's own libraries as given, such as those on sorting and random numbers.
@@ -74,4 +76,5 @@ These hold for any jobs, rack and options. The claims are on `plan` and `Plan.or
 ## What's only tested
 - How good the order is, beyond being no worse than yours, and how close the lower bound comes. Short lists are compared with a model that tries every rack in every order.
 - That the same jobs and options give the same plan.
+- That a long list is planned quickly when there's no search.
 - The wording of the failure's message.

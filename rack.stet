@@ -5,6 +5,7 @@ pub module
 
 must only panic explicitly
 
+import ./src/bounds
 import ./src/proofs/forced
 import ./src/proofs/runs
 import ./src/rules
@@ -116,18 +117,30 @@ pub fn plan(jobs: [Job], places: Size, options: Options = Options {}) -> Plan fa
     fail TooManyTools { places, jobs: oversized }
   }
 
-  shop = Workshop.new(jobs, places)
-  found = search.best_order(shop, options.effort, options.seed)
-  steps = swapping.steps_for(jobs, found.order, places)
+  listed = List.filled_by(jobs.size, job => Size(job))
+  as_listed = plan_in_order(jobs, listed, places, bounds.by_tool_count(jobs, places))
   prove every rival: List<Step> {
     if rules.is_workable(rival, jobs, places) and rules.is_as_listed(rival) {
-      forced.forced_swaps(jobs.size, jobs, shop.listed_order(), places) <= rules.swaps_in(rival)
+      as_listed.swaps <= rules.swaps_in(rival)
     }
   } by {
-    forced.rival_pays(rival, jobs.size, jobs, shop.listed_order(), places)
+    forced.rival_pays(rival, jobs.size, jobs, listed, places)
   }
 
-  Plan { steps, swaps: steps.sum(step => step.unload.size), lower_bound: found.lower_bound }
+  // Just setting up a search can take minutes on a long list, so skip it all if it isn't needed.
+  if options.effort == 0 or as_listed.swaps == as_listed.lower_bound { return as_listed }
+
+  shop = Workshop.new(jobs, places)
+  found =
+    search.better_order(shop, as_listed.swaps, as_listed.lower_bound, options.effort, options.seed)
+  order = found.order else return Plan { ..as_listed, lower_bound: found.lower_bound }
+  plan_in_order(jobs, order, places, found.lower_bound)
+}
+
+inline fn plan_in_order(jobs: [Job], order: [Size], places: Size, lower_bound: Int) -> Plan {
+  steps = swapping.steps_for(jobs, order, places)
+  swaps = Int.of(steps.sum(step => i128(step.unload.size))) else workshop.too_large_for_memory()
+  Plan { steps, swaps, lower_bound }
 }
 
 fn oversized_jobs(jobs: [Job], places: Size) -> List<Oversized> {

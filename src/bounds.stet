@@ -3,20 +3,24 @@
 part proofs/bounds
 
 import ./proofs/rivals { is_lower_bound, run_size, swaps_by, turn_of }
-import ./rules { Step, swaps_in }
-import ./workshop { Workshop }
+import ./rules { Job, Step, is_workable, swaps_in }
+import ./workshop { Workshop, all_tools }
 
 // Each tool has to be loaded at least once, and only the first few find an empty place.
-pub fn by_tool_count(shop: Workshop) -> Int {
-  claim result >= 0 and is_lower_bound(result, shop)
-
-  prove every rival: List<Step> {
-    if rivals.works(rival, shop) { swaps_in(rival) >= shop.tools.size - shop.places }
-  } by {
-    rivals.all_tools_force_swaps(rival, shop)
+pub fn by_tool_count(jobs: [Job], places: Size) -> Int {
+  claim 0 <= result <= all_tools(jobs).size
+  claim every rival: List<Step> {
+    if is_workable(rival, jobs, places) { result <= swaps_in(rival) }
   }
 
-  max(shop.tools.size - shop.places, 0)
+  tools = all_tools(jobs)
+  prove every rival: List<Step> {
+    if is_workable(rival, jobs, places) { swaps_in(rival) >= tools.size - places }
+  } by {
+    rivals.all_tools_force_swaps(rival, tools, jobs, places)
+  }
+
+  max(tools.size - places, 0)
 }
 
 // Each job but the first comes after some other, and costs at least what its cheapest neighbor

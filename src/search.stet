@@ -10,24 +10,18 @@ import ./proofs/rivals { is_lower_bound }
 import ./scoring { swaps_of }
 import ./workshop { Workshop }
 
-pub data Found { order: List<Size>, lower_bound: Int }
+pub data Found { order: List<Size>?, lower_bound: Int }
 
-// Keeps the listed order unless it finds a better one.
-pub fn best_order(shop: Workshop, effort: Size, seed: Int) -> Found {
-  proved require shop.all_fit()
-  claim is_permutation(result.order, shop.listed_order())
-  claim result.order == shop.listed_order()
-    or forced_swaps(shop.needs.size, shop.jobs, result.order, shop.places)
-      < forced_swaps(shop.needs.size, shop.jobs, shop.listed_order(), shop.places)
-  claim forced_swaps(shop.needs.size, shop.jobs, result.order, shop.places) <= Int.max_value()
-  claim if effort == 0 { result.order == shop.listed_order() }
-  claim result.lower_bound >= 0 and is_lower_bound(result.lower_bound, shop)
+// Only returns an order if it has fewer swaps than `to_beat`. `least` is a bound that's known.
+pub fn better_order(shop: Workshop, to_beat: Int, least: Int, effort: Size, seed: Int) -> Found {
+  proved require shop.all_fit() and is_lower_bound(least, shop) and least <= shop.tools.size
+  claim if result.order is some(order) {
+    is_permutation(order, shop.listed_order())
+      and forced_swaps(shop.needs.size, shop.jobs, order, shop.places) < to_beat
+  }
+
+  claim result.lower_bound >= least and is_lower_bound(result.lower_bound, shop)
   claim never panics
-
-  listed = shop.listed_order()
-  listed_swaps = swaps_of(shop, listed)
-  least = bounds.by_tool_count(shop)
-  if effort == 0 or listed_swaps == least { return Found { order: listed, lower_bound: least } }
 
   groups = Groups.new(shop)
   known = max(least, bounds.by_neighbors(shop, groups.leaders))
@@ -37,6 +31,6 @@ pub fn best_order(shop: Workshop, effort: Size, seed: Int) -> Found {
     annealing.improve(shop, start, exact.lower_bound, effort / 2, seed)
   }
 
-  order = if swaps_of(shop, best) < listed_swaps { groups.expand(shop, best) } else { listed }
+  order = if swaps_of(shop, best) < to_beat { groups.expand(shop, best) } else { none }
   Found { order, lower_bound: exact.lower_bound }
 }

@@ -31,10 +31,10 @@ pub type Workshop {
   claim @needs.size * @tools.size <= max_bits
 
 pub fn Workshop.new(jobs: [Job], places: Size) -> Workshop {
-  claim result.places == places and result.jobs == jobs
+  claim result.places == places and result.jobs == jobs and result.tools == all_tools(jobs)
   claim never panics except [too_large_for_memory]
 
-  tools = Set.of(jobs.flat_map(job => job.tools)).keys()
+  tools = all_tools(jobs)
   if i128(jobs.size) * i128(tools.size) > max_bits { too_large_for_memory() }
   numbers = numbers_of(tools)
   Workshop {
@@ -44,6 +44,8 @@ pub fn Workshop.new(jobs: [Job], places: Size) -> Workshop {
     jobs: proof_only(jobs),
   }
 }
+
+pub fn all_tools(jobs: [Job]) -> List<Text> { Set.of(jobs.flat_map(job => job.tools)).keys() }
 
 pub fn too_large_for_memory() -> never { panic("there are too many jobs and tools for any memory") }
 

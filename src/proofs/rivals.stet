@@ -1,7 +1,7 @@
 // Facts about a rival, which is any workable list of steps, in any order. A lower bound is proved
 // by showing that every rival makes that many swaps.
 
-import ../rules { Step, has_no_repeats, is_needed, is_needed_in, is_workable, swaps_in }
+import ../rules { Job, Step, has_no_repeats, is_needed, is_needed_in, is_workable, swaps_in }
 import ../tool_set { ToolSet }
 import ../workshop { Workshop }
 import ./runs
@@ -69,15 +69,16 @@ pub proof fn swaps_only_grow(rival: [Step], first: Int, last: Int) {
   claim swaps_through(first, rival) <= swaps_through(last, rival)
 }
 
-pub proof fn all_tools_force_swaps(rival: [Step], shop: Workshop) {
-  require works(rival, shop)
-  claim swaps_in(rival) >= shop.tools.size - shop.places
+pub proof fn all_tools_force_swaps(rival: [Step], tools: [Text], jobs: [Job], places: Int) {
+  require is_workable(rival, jobs, places), places >= 0, has_no_repeats(tools)
+  require every tool in tools { jobs.any(job => job.tools.has(tool)) }
+  claim swaps_in(rival) >= tools.size - places
 
   spec order = rival.map(step => step.job)
   pigeonhole_in_range(rival, step => step.job, 0, rival.size)
 
   if rival.size > 0 {
-    runs.run_forces_swaps(rival, shop.tools, 0, rival.size - 1, shop.jobs, order, shop.places)
+    runs.run_forces_swaps(rival, tools, 0, rival.size - 1, jobs, order, places)
   }
 }
 
