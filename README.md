@@ -68,7 +68,7 @@ These hold for any jobs, rack and options. The claims are on `plan` and `Plan.or
 - The call can't panic, unless it runs out of memory. No index is out of range, no sum overflows, and nothing recurses.
 
 ## Where the proofs stop
-- **Memory.** A search keeps a bit for each job and tool. The call checks that there are no more than 2^60 of those, and that the number of swaps fits in an Int. It panics otherwise, but no machine could hold that much. That's the one call of `panic` that `stet add` reports.
+- **Memory.** A search keeps a bit for each job and tool. The call checks that there are no more than 2^60 of those, and that the number of swaps fits in an Int. It panics otherwise, but no machine could hold that much. It's proved that this can only happen if the number of jobs, times all the tools that they list, is over 2^60. That's the one call of `panic` that `stet add` reports.
 - **One guard.** `stet add` reports a guard on a count. It's proved never to fail.
 - **Time.** The call is proved to end, but not how soon.
 - The proofs take the claims of Stet's own libraries as given, such as those on sorting and random numbers.

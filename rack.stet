@@ -103,8 +103,11 @@ pub fn plan(jobs: [Job], places: Size, options: Options = Options {}) -> Plan fa
 
   claim terminates
 
-  // It can only panic for want of memory.
+  // It can only panic for want of memory, and only does so on purpose if no memory would do.
   claim never panics except [workshop.too_large_for_memory]
+  claim before workshop.too_large_for_memory() {
+    jobs.size * jobs.sum(job => job.tools.size) > 1 << 60
+  }
 
   oversized = oversized_jobs(jobs, places)
   if not oversized.is_empty() {
@@ -137,8 +140,15 @@ pub fn plan(jobs: [Job], places: Size, options: Options = Options {}) -> Plan fa
   plan_in_order(jobs, order, places, found.lower_bound)
 }
 
-inline fn plan_in_order(jobs: [Job], order: [Size], places: Size, lower_bound: Int) -> Plan {
+fn plan_in_order(jobs: [Job], order: [Size], places: Size, lower_bound: Int) -> Plan {
+  proved require every job in order { job < jobs.size and jobs[job].places_needed() <= places }
+  claim result.swaps == rules.swaps_in(result.steps)
+
   steps = swapping.steps_for(jobs, order, places)
+
+  // No list that fits in memory has more swaps than an Int holds.
+  prove every step in steps { step.unload.size <= jobs.sum(job => job.tools.size) }
+  prove rules.swaps_in(steps) <= steps.size * jobs.sum(job => job.tools.size)
   swaps = Int.of(steps.sum(step => i128(step.unload.size))) else workshop.too_large_for_memory()
   Plan { steps, swaps, lower_bound }
 }

@@ -14,6 +14,7 @@ pub fn steps_for(jobs: [Job], order: [Size], places: Size) -> List<Step> {
   proved require every job in order { job < jobs.size and jobs[job].places_needed() <= places }
   claim follows(result, order) and all_work(result, jobs, places)
   claim rules.changes_only_as_needed(result, jobs, places)
+  claim every step in result { step.unload.size <= jobs[step.job].tools.size }
   claim swaps_in(result) == forced_swaps(order.size, jobs, order, places)
   claim every rival: List<Step> {
     if follows(rival, order) and all_work(rival, jobs, places) {
@@ -28,6 +29,7 @@ pub fn steps_for(jobs: [Job], order: [Size], places: Size) -> List<Step> {
   for turn in 0..order.size {
     invariant steps.size == turn and every earlier, step in steps { step.job == order[earlier] }
     invariant rack == rack_after(steps) and has_no_repeats(rack) and rack.size <= places
+    invariant every step in steps { step.unload.size <= jobs[step.job].tools.size }
 
     // This is all that `stays_ahead` needs to know about how the steps were chosen.
     invariant all_work(steps, jobs, places) and all_keep_soonest(steps, jobs, order, places)
@@ -65,6 +67,7 @@ fn step_at(
   proved require uses.is_for(jobs, order)
   claim result.job == order[turn] and result.works_on(rack, jobs, places)
   claim has_no_repeats(result.applied_to(rack))
+  claim result.unload.size <= jobs[order[turn]].tools.size
   claim keeps_soonest(result, rack, turn, jobs, order, places)
 
   needed = Set.of(jobs[order[turn]].tools).keys()

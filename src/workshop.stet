@@ -33,8 +33,10 @@ pub type Workshop {
 pub fn Workshop.new(jobs: [Job], places: Size) -> Workshop {
   claim result.places == places and result.jobs == jobs and result.tools == all_tools(jobs)
   claim never panics except [too_large_for_memory]
+  claim before too_large_for_memory() { jobs.size * jobs.sum(job => job.tools.size) > max_bits }
 
   tools = all_tools(jobs)
+  prove jobs.size * tools.size <= jobs.size * jobs.sum(job => job.tools.size)
   if i128(jobs.size) * i128(tools.size) > max_bits { too_large_for_memory() }
   numbers = numbers_of(tools)
   Workshop {
@@ -45,7 +47,14 @@ pub fn Workshop.new(jobs: [Job], places: Size) -> Workshop {
   }
 }
 
-pub fn all_tools(jobs: [Job]) -> List<Text> { Set.of(jobs.flat_map(job => job.tools)).keys() }
+pub fn all_tools(jobs: [Job]) -> List<Text> {
+  claim result.size <= jobs.sum(job => job.tools.size)
+
+  listed = jobs.flat_map(job => job.tools)
+  tools = Set.of(listed).keys()
+  proof pigeonhole(tools, tool => tool, listed)
+  tools
+}
 
 pub fn too_large_for_memory() -> never { panic("there are too many jobs and tools for any memory") }
 
