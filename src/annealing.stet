@@ -35,14 +35,18 @@ pub fn improve(shop: Workshop, start: [Size], target: Int, effort: Size, seed: I
     decreases effort - walk.scorer.work
     invariant is_permutation(walk.current.order, start) and is_permutation(best, start)
 
-    progress = F64(walk.scorer.work) / F64(effort)
-    temperature = first_temperature + (last_temperature - first_temperature) * progress
-    tolerance = -temperature * (1.0 - rng.float()).ln()
+    tolerance = random_tolerance(edit rng, F64(walk.scorer.work) / F64(effort))
     walk.try_move(shop, random_move(edit rng, start.size), tolerance)
     if walk.swaps() < fewest { (best, fewest) = (walk.current.order, walk.swaps()) }
   }
 
   best
+}
+
+// Returns how many swaps a move may add, once this share of the effort is spent.
+fn random_tolerance(edit rng: random.Rng, progress: F64) -> F64 {
+  temperature = first_temperature + (last_temperature - first_temperature) * progress
+  -temperature * (1.0 - rng.float()).ln()
 }
 
 fn random_move(edit rng: random.Rng, turns: Size) -> Move {

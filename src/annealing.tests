@@ -1,4 +1,5 @@
 import ../tests/model
+import ./exhaustive
 
 test "the scores that a walk keeps up are those of its order" (seed: Int) {
   for (tool_count, places) in [(8, 4), (20, 9), (100, 30)] {
@@ -14,4 +15,34 @@ test "the scores that a walk keeps up are those of its order" (seed: Int) {
 
     expect walk.current.order.sorted() == shop.listed_order()
   }
+}
+
+test "a move that adds a swap is sometimes kept at first, and almost never by the end" {
+  var rng = random.new(1)
+  at_first = List.filled_by(10_000, _ => random_tolerance(edit rng, 0.0))
+  at_last = List.filled_by(10_000, _ => random_tolerance(edit rng, 1.0))
+  expect 400 <= at_first.count(tolerance => tolerance >= 1.0) <= 800
+  expect at_last.count(tolerance => tolerance >= 1.0) <= 2
+}
+
+fn best_order(shop: Workshop) -> List<Size> {
+  exhaustive.raise_bound(shop, shop.listed_order(), 0, 1 << 56).best
+    else panic("there was effort enough")
+}
+
+test "it returns the best order that it meets, and not the last" {
+  shop = Workshop.new(model.random_jobs(1, 9, 16, 3, 6), 6)
+  best = best_order(shop)
+
+  // With so little effort, a walk that leaves the best order often ends before it's back.
+  for seed in 0..300 {
+    expect scoring.swaps_of(shop, improve(shop, best, 0, 500, seed)) == scoring.swaps_of(shop, best)
+  }
+}
+
+test "it finds a best order of a short list, and stops there if that's its target" {
+  shop = Workshop.new(model.random_jobs(each(0..4), 9, 16, 3, 6), 6)
+  fewest = scoring.swaps_of(shop, best_order(shop))
+  expect scoring.swaps_of(shop, shop.listed_order()) > fewest
+  expect scoring.swaps_of(shop, improve(shop, shop.listed_order(), fewest, 1 << 56, 0)) == fewest
 }
