@@ -2,6 +2,7 @@
 
 ## Open questions about the spec
 - **What counts as a swap?** The spec doesn't say. Here a swap is taking one tool out to make room for another. The rack starts empty, and putting a tool in a place that was never filled isn't a swap. To count every load instead, add the number of places or the number of different tools, whichever is less. The best order is the same either way.
+- **Should `effort` limit the whole search?** The spec gives no sizes or times. Here any effort above 0 pays for a full setup, so a list of tens of thousands of jobs or tools can take minutes, whatever the effort (README.md has figures). The setup could stop when the effort is spent instead. That would bound the wait, but such lists get nearly all their saving from the setup, so they'd get worse orders unless the caller raised the effort.
 
 ## Rules that must always hold
 1. Every job is done exactly once.

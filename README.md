@@ -45,15 +45,15 @@ The options may be left out, or given as in `rack.Options { effort: 0 }`.
 
 | Option | Default | What it does |
 |-|-|-|
-| `effort` | 200,000,000 | How much work to spend on the search. The default takes up to about a second in an optimized build. With 0, the jobs stay in your order, and only the swaps are planned. |
+| `effort` | 200,000,000 | How much work to spend on the search. The default takes up to a second or two in an optimized build, besides the setup that's described below. With 0, the jobs stay in your order, and only the swaps are planned. |
 | `seed` | 0 | The same jobs and options always give the same plan. Another seed may find a better one. |
 
 ## What to expect
-With the default effort, a dozen jobs or so usually get a best order, and a lower bound that says so. Longer lists get a good order, by simulated annealing. Their lower bound can be far below the best order's swaps, so a gap doesn't mean that a better order exists. From about a hundred jobs, more effort finds fewer swaps.
+With the default effort, a dozen jobs or so usually get a best order, and a lower bound that says so. If each needs dozens of tools, the bound may not close even for ten. Longer lists get a good order, by simulated annealing. Their lower bound can be far below the best order's swaps, so a gap doesn't mean that a better order exists. From about a hundred jobs, more effort finds fewer swaps.
 
-There's no search if the effort is 0, or if your order loads no tool twice. The time then grows with the number of jobs times the places that they fill. With 20 places, 100,000 jobs took under 2 seconds.
+There's no search if the effort is 0, or if your order loads no tool twice. The time then grows with the number of jobs times the places that they fill. With 20 places, 100,000 jobs took under 2 seconds, and with 5,000 places, 10,000 jobs took 7.
 
-A search has some setup that the effort doesn't limit, and that grows with the square of the number of jobs. With 1,000 tools and 20 places, 10,000 jobs took 2 seconds in all, and 50,000 took 90.
+A search has some setup that the effort doesn't limit, and that grows with the square of the number of jobs, times the number of different tools. With 1,000 tools and 20 places, 10,000 jobs took 2 or 3 seconds in all, and 50,000 took 2 minutes. With nearly 30,000 tools, 10,000 jobs took 2 minutes too.
 
 ## What's proved
 These hold for any jobs, rack and options. The claims are on `plan` and `Plan.order` in rack.stet, and their terms are in src/rules.stet.
