@@ -29,7 +29,6 @@ pub fn steps_for(jobs: [Job], order: [Size], places: Size) -> List<Step> {
   for turn in 0..order.size {
     invariant steps.size == turn and every earlier, step in steps { step.job == order[earlier] }
     invariant rack == rack_after(steps) and has_no_repeats(rack) and rack.size <= places
-    invariant every step in steps { step.unload.size <= jobs[step.job].tools.size }
 
     // This is all that `stays_ahead` needs to know about how the steps were chosen.
     invariant all_work(steps, jobs, places) and all_keep_soonest(steps, jobs, order, places)

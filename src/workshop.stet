@@ -50,10 +50,7 @@ pub fn Workshop.new(jobs: [Job], places: Size) -> Workshop {
 pub fn all_tools(jobs: [Job]) -> List<Text> {
   claim result.size <= jobs.sum(job => job.tools.size)
 
-  listed = jobs.flat_map(job => job.tools)
-  tools = Set.of(listed).keys()
-  proof pigeonhole(tools, tool => tool, listed)
-  tools
+  Set.of(jobs.flat_map(job => job.tools)).keys()
 }
 
 pub fn too_large_for_memory() -> never { panic("there are too many jobs and tools for any memory") }
