@@ -1,21 +1,29 @@
 # Notes
 
 ## Open questions about the spec
-- **What counts as a swap?** The spec doesn't say. Here a swap is taking one tool out to make room for another. The rack starts empty, and putting a tool in a place that was never filled isn't a swap. To count every load instead, add the number of places or the number of different tools, whichever is less. The best order is the same either way.
-- **Should `effort` limit the whole search?** The spec gives no sizes or times. Here any effort above 0 pays for a full setup, so a list of tens of thousands of jobs or tools can take minutes, whatever the effort (README.md has figures). The setup could stop when the effort is spent instead. That would bound the wait, but such lists get nearly all their saving from the setup, so they'd get worse orders unless the caller raised the effort.
+None.
 
 ## Rules that must always hold
+"Nobody" means nobody who starts from the same rack and leaves its pinned tools in.
 1. Every job is done exactly once.
 2. Every job finds all its tools in the rack.
 3. The rack never holds more tools than it has places.
 4. Nobody can do the jobs in the returned order with fewer swaps.
 5. Nobody can do the jobs in any order with fewer swaps than the lower bound.
-6. A job that needs more tools than fit is named and refused, and nothing else is refused.
+6. A job is named and refused if its different tools, plus the pinned tools that it doesn't use, are more than the places. No other job is refused.
 7. The returned order never has more swaps than the listed one, and is the listed one unless it has fewer.
 8. A tool is only loaded just before a job that needs it, and only unloaded to make room.
 9. The call ends, and doesn't panic unless it runs out of memory.
+10. Whoever follows the steps from the starting rack finds every tool in the place that the step gives, only fills empty places that exist, and ends with the rack that the plan gives.
+11. A pinned tool never leaves its place.
+12. A starting rack is refused, before any job is, if it has a tool in a place that doesn't exist, one tool in two places, or a pin on a tool that isn't in it. No other rack is refused.
 
 ## Other rules
-- The last tools stay in the rack.
+- A swap is one tool taken out to make room, even a starting tool. Filling an empty place is free.
+- The effort doesn't limit the search's setup.
+- A step takes its tools out first. The new ones then go in, in the order that the job lists them, each into the lowest empty place.
+- A place below 0 is one that the rack doesn't have.
+- A tool that's pinned twice counts once.
+- Equal starting racks give the same plan, in whatever order their places were written.
 - Jobs are told apart by their position in the list, so two may share a name.
 - An empty list, a job that needs no tools and a rack with no places are all accepted.
