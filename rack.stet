@@ -6,6 +6,7 @@ pub module
 must only panic explicitly
 
 import ./src/bounds
+import ./src/placing
 import ./src/proofs/forced
 import ./src/proofs/runs
 import ./src/rules
@@ -15,6 +16,8 @@ import ./src/workshop { Workshop }
 
 pub type Job = rules.Job
 pub type Step = rules.Step
+pub type Placed = rules.Placed
+pub type Rack = rules.Rack
 
 pub data Options {
   // How much work to spend on looking for a better order. With 0, the jobs stay as they're listed.
@@ -30,6 +33,8 @@ pub data Plan {
   swaps: Int,
   // No order has fewer swaps than this. If `swaps` is the same, the order is the best there is.
   lower_bound: Int,
+  // The rack as the last step leaves it, with its tools in the order of their places.
+  final_rack: Rack = Rack {},
 }
 
 // Returns the jobs' positions in the caller's list, in the order to do them.
@@ -120,6 +125,13 @@ pub fn plan(jobs: [Job], places: Size, options: Options = Options {}) -> Plan fa
     fail TooManyTools { places, jobs: oversized }
   }
 
+  var found = plan_swaps(jobs, places, options)
+  found.final_rack = placing.assign_places(edit found.steps, jobs)
+  found
+}
+
+// Orders the jobs and plans their swaps, but gives no places.
+fn plan_swaps(jobs: [Job], places: Size, options: Options) -> Plan {
   listed = List.filled_by(jobs.size, job => Size(job))
   as_listed = plan_in_order(jobs, listed, places, bounds.by_tool_count(jobs, places))
   prove every rival: List<Step> {

@@ -1,4 +1,4 @@
-// What jobs and steps are, and the terms that the package's claims are written in.
+// What jobs, steps and racks are, and the terms that the package's claims are written in.
 
 // Two tools are the same if their names are. A tool that's listed twice takes one place.
 pub data Job { name: Text, tools: List<Text> }
@@ -30,7 +30,23 @@ pub spec fn without_repeats(tools: [Text]) -> [Text] {
 
 // Take out the tools in `unload`, put in those in `load`, and then do the job, which is given by
 // its position in the caller's list.
-pub data Step { job: Size, unload: List<Text>, load: List<Text> }
+pub data Step {
+  job: Size,
+  unload: List<Text>,
+  load: List<Text>,
+  // The place of each tool in `unload`, and of each in `load`.
+  unload_places: List<Size> = [],
+  load_places: List<Size> = [],
+  // Where the job finds its tools. Each is here once, in the order that the job lists them.
+  job_tools: List<Placed> = [],
+}
+
+pub data Placed { tool: Text, place: Size }
+
+pub data Rack {
+  // The tool in each place, counting from 0. A place that isn't here is empty.
+  tools: Map<Int, Text> = Map(),
+}
 
 pub spec fn has_no_repeats<T: Exact>(items: [T]) -> Bool { items.all_distinct(item => item) }
 

@@ -1,6 +1,6 @@
 // A slow, plain model of the rack, written from the spec. It calls none of the package's code.
 
-import rack { Job, Step }
+import rack { Job, Placed, Rack, Step }
 import random
 
 // With so few tools, generated jobs often share them. Bit n stands for tool n.
@@ -49,6 +49,68 @@ pub fn follow(jobs: [Job], places: Size, steps: [Step]) -> Int? {
   }
 
   if done.size == jobs.size { swaps } else { none }
+}
+
+pub fn without_places(steps: [Step]) -> List<Step> {
+  steps.map(step => Step { job: step.job, unload: step.unload, load: step.load })
+}
+
+// Follows the steps place by place, and returns the rack that they leave. Returns none if a tool
+// isn't where a step says, or if the new tools don't go in as the job lists them, each into the
+// lowest empty place.
+pub fn follow_places(jobs: [Job], places: Size, steps: [Step]) -> Rack? {
+  var row = List<Text?>.filled(places, none)
+  for step in steps {
+    if step.unload_places.size != step.unload.size { return none }
+    for at, place in step.unload_places {
+      if row[place] != step.unload[at] { return none }
+      row[place] = none
+    }
+
+    var load = List<Text>(), load_places = List<Size>(), job_tools = List<Placed>()
+    for tool in jobs[step.job].tools {
+      if not row.any(held => held == tool) {
+        empty = try row.find_where(held => held is none)
+        row[empty] = some(tool)
+        load.push(tool)
+        load_places.push(empty)
+      }
+
+      job_tools.push_unique(Placed { tool, place: try row.find_where(held => held == tool) })
+    }
+
+    if step != (Step { ..step, load, load_places, job_tools }) { return none }
+  }
+
+  Rack { tools: by_place(row) }
+}
+
+pub fn by_place(row: [Text?]) -> Map<Int, Text> {
+  var tools = Map<Int, Text>()
+  for place, held in row {
+    if held is some(tool) { tools[place] = tool }
+  }
+
+  tools
+}
+
+// The words are a rack's tools from place 0 on, and "-" is an empty place.
+pub fn rack_of(words: Str) -> Rack {
+  Rack {
+    tools: by_place(words.words().map(word => if word == "-" { none } else { some(Text(word)) })),
+  }
+}
+
+// Tells a step as in "-red@0 +white@0 Daisy: white@0 green@1".
+pub fn told(jobs: [Job], steps: [Step]) -> List<Text> {
+  steps.map(step => {
+    var line = ""
+    for at, tool in step.unload { line.add("-{tool}@{step.unload_places[at]} ") }
+    for at, tool in step.load { line.add("+{tool}@{step.load_places[at]} ") }
+    line.add("{jobs[step.job].name}:")
+    for placed in step.job_tools { line.add(" {placed.tool}@{placed.place}") }
+    line
+  })
 }
 
 // Tries every rack before every job, with no rule about which tools to keep.

@@ -10,7 +10,7 @@ const brief = Options { effort: 5000 }
 test "the tool that's needed last is the one that's taken out" {
   plan = rack.plan(jobs_of("ab c a b"), 2, as_listed)
   expect plan.swaps == 2
-  expect plan.steps == [
+  expect model.without_places(plan.steps) == [
     Step { job: 0, unload: [], load: ["a", "b"] },
     Step { job: 1, unload: ["b"], load: ["c"] },
     Step { job: 2, unload: [], load: [] },
@@ -123,7 +123,8 @@ test "the refusal names each job that's too large once, in the listed order" (ne
 }
 
 test "a tool that's listed twice takes one place" {
-  expect rack.plan(jobs_of("abab"), 2).steps == [Step { job: 0, unload: [], load: ["a", "b"] }]
+  steps = rack.plan(jobs_of("abab"), 2).steps
+  expect model.without_places(steps) == [Step { job: 0, unload: [], load: ["a", "b"] }]
 }
 
 test "there may be no jobs, no tools or no places" {
