@@ -133,7 +133,7 @@ pub fn plan(jobs: [Job], places: Size, options: Options = Options {}) -> Plan fa
 // Orders the jobs and plans their swaps, but gives no places.
 fn plan_swaps(jobs: [Job], places: Size, options: Options) -> Plan {
   listed = List.filled_by(jobs.size, job => Size(job))
-  as_listed = plan_in_order(jobs, listed, places, bounds.by_tool_count(jobs, places))
+  as_listed = plan_in_order(jobs, listed, places, bounds.by_tool_count([], jobs, places))
   prove every rival: List<Step> {
     if rules.is_workable(rival, jobs, places) and rules.is_as_listed(rival) {
       as_listed.swaps <= rules.swaps_in(rival)
@@ -145,7 +145,7 @@ fn plan_swaps(jobs: [Job], places: Size, options: Options) -> Plan {
   // Just setting up a search can take minutes on a long list, so skip it all if it isn't needed.
   if options.effort == 0 or as_listed.swaps == as_listed.lower_bound { return as_listed }
 
-  shop = Workshop.new(jobs, places)
+  shop = Workshop.new([], jobs, places)
   found =
     search.better_order(shop, as_listed.swaps, as_listed.lower_bound, options.effort, options.seed)
   order = found.order else return Plan { ..as_listed, lower_bound: found.lower_bound }
@@ -156,7 +156,7 @@ fn plan_in_order(jobs: [Job], order: [Size], places: Size, lower_bound: Int) -> 
   proved require every job in order { job < jobs.size and jobs[job].places_needed() <= places }
   claim result.swaps == rules.swaps_in(result.steps)
 
-  steps = swapping.steps_for(jobs, order, places)
+  steps = swapping.steps_for([], jobs, order, places)
 
   // No list that fits in memory has more swaps than an Int holds.
   prove every step in steps { step.unload.size <= jobs.sum(job => job.tools.size) }

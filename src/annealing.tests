@@ -3,7 +3,7 @@ import ./exhaustive
 
 test "the scores that a walk keeps up are those of its order" (seed: Int) {
   for (tool_count, places) in [(8, 4), (20, 9), (100, 30)] {
-    shop = Workshop.new(model.random_jobs(seed, 20, tool_count, 0, places / 2 + 1), places)
+    shop = Workshop.new([], model.random_jobs(seed, 20, tool_count, 0, places / 2 + 1), places)
     var walk = Walk.new(shop, shop.listed_order()), rng = random.new(seed)
     for _ in 0..30 {
       before = walk.swaps()
@@ -31,7 +31,7 @@ fn best_order(shop: Workshop) -> List<Size> {
 }
 
 test "it returns the best order that it meets, and not the last" {
-  shop = Workshop.new(model.random_jobs(1, 9, 16, 3, 6), 6)
+  shop = Workshop.new([], model.random_jobs(1, 9, 16, 3, 6), 6)
   best = best_order(shop)
 
   // With so little effort, a walk that leaves the best order often ends before it's back.
@@ -41,7 +41,7 @@ test "it returns the best order that it meets, and not the last" {
 }
 
 test "it finds a best order of a short list, and stops there if that's its target" {
-  shop = Workshop.new(model.random_jobs(each(0..4), 9, 16, 3, 6), 6)
+  shop = Workshop.new([], model.random_jobs(each(0..4), 9, 16, 3, 6), 6)
   fewest = scoring.swaps_of(shop, best_order(shop))
   expect scoring.swaps_of(shop, shop.listed_order()) > fewest
   expect scoring.swaps_of(shop, improve(shop, shop.listed_order(), fewest, 1 << 56, 0)) == fewest

@@ -6,14 +6,14 @@ import ./proofs/rivals { is_lower_bound, run_size, swaps_by, turn_of }
 import ./rules { Job, Step, is_workable, swaps_in }
 import ./workshop { Workshop, all_tools }
 
-// Each tool has to be loaded at least once, and only the first few find an empty place.
-pub fn by_tool_count(jobs: [Job], places: Size) -> Int {
-  claim 0 <= result <= all_tools(jobs).size
+// Each tool is in the rack at some time, and only so many can be there at the end.
+pub fn by_tool_count(start: [Text], jobs: [Job], places: Size) -> Int {
+  claim 0 <= result <= all_tools(start, jobs).size
   claim every rival: List<Step> {
     if is_workable(rival, jobs, places) { result <= swaps_in(rival) }
   }
 
-  tools = all_tools(jobs)
+  tools = all_tools(start, jobs)
   prove every rival: List<Step> {
     if is_workable(rival, jobs, places) { swaps_in(rival) >= tools.size - places }
   } by {

@@ -2,6 +2,6 @@ import ../tests/model { jobs_of }
 
 test "the next job is the one that needs the fewest tools besides those just used" {
   // After "ab" and "bc", a rack of three still holds "a", so "ad" needs one tool and "de" two.
-  shop = Workshop.new(jobs_of("ab de bc ad"), 3)
+  shop = Workshop.new([], jobs_of("ab de bc ad"), 3)
   expect order(shop, shop.listed_order()) == [0, 2, 3, 1]
 }

@@ -2,7 +2,8 @@
 //
 // If a run of consecutive jobs needs more tools than fit, each extra tool costs a swap. Cut the
 // order into runs, so that each begins with the last job of the one before, and those costs add up.
-// The costliest way to cut it gives exactly the swaps of keeping the tools needed soonest.
+// The costliest way to cut it gives exactly the swaps of keeping the tools needed soonest. The
+// tools that the rack starts with count as a job at turn -1, which no order can move.
 
 part proofs/scoring
 
@@ -12,12 +13,14 @@ import ./rules { has_no_repeats, is_needed, is_needed_in }
 import ./tool_set { ToolSet }
 import ./workshop { Workshop, has_numbers_of }
 
+pub type Turn = Int where it >= -1
+
 // The score of an order up to and including one of its turns.
 pub data Score {
   swaps: Int = 0,
   // Where the costliest last run begins. A run that begins earlier can never overtake it, since any
   // tool that's new to the longer run is new to this one too.
-  run_start: Size = 0,
+  run_start: Turn = -1,
 }
 
 pub type Scorer {
@@ -54,11 +57,12 @@ pub inline fn Scorer.score_next(
   claim @work >= old @work
   claim never panics
 
-  previous = scores.last() else return Score {}
-  @count_work(shop, done.size - previous.run_start + 1)
+  previous = scores.last() else Score {}
+  earliest = max(previous.run_start, 0)
+  if not done.is_empty() { @count_work(shop, done.size - earliest + 1) }
   @run.copy_from(next)
   var most = -1, run_start = previous.run_start
-  for first in reverse previous.run_start..done.size {
+  for first in reverse earliest..done.size {
     invariant every tool: Int { @run.has(tool) == is_in_run(tool, done[first..], next, shop) }
     invariant most == -1
       or run_start < done.size
@@ -73,6 +77,11 @@ pub inline fn Scorer.score_next(
       tool => is_in_run(tool, done[first..], next, shop),
     )
     if total > most { (most, run_start) = (total, first) }
+  }
+
+  if previous.run_start == -1 {
+    total = @run.add_all(shop.held)
+    if total > most { (most, run_start) = (total, -1) }
   }
 
   Score { swaps: max(previous.swaps, most - shop.places), run_start }

@@ -1,5 +1,6 @@
 // Plans the swaps for jobs whose order is settled. A tool is only loaded when a job needs it, and
-// if the rack is then too full, it keeps the tools that are needed soonest.
+// if the rack is then too full, it keeps the tools that are needed soonest. The rack begins
+// with the tools in `start`.
 
 part proofs/swapping
 
@@ -10,7 +11,7 @@ import ./rules {
 }
 import ./timetable { Timetable }
 
-pub fn steps_for(jobs: [Job], order: [Size], places: Size) -> List<Step> {
+pub fn steps_for(start: [Text], jobs: [Job], order: [Size], places: Size) -> List<Step> {
   proved require every job in order { job < jobs.size and jobs[job].places_needed() <= places }
   claim follows(result, order) and all_work(result, jobs, places)
   claim rules.changes_only_as_needed(result, jobs, places)
@@ -25,7 +26,7 @@ pub fn steps_for(jobs: [Job], order: [Size], places: Size) -> List<Step> {
   claim never panics
 
   uses = Timetable.new(jobs, order)
-  var steps = List<Step>(), rack = List<Text>()
+  var steps = List<Step>(), rack = copy start
   for turn in 0..order.size {
     invariant steps.size == turn and every earlier, step in steps { step.job == order[earlier] }
     invariant rack == rack_after(steps) and has_no_repeats(rack) and rack.size <= places

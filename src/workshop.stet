@@ -13,6 +13,8 @@ pub type Workshop {
   pub readonly tools: List<Text>,
   // The tools that each job needs.
   pub readonly needs: List<ToolSet>,
+  // The tools that are in the rack before the first job.
+  pub readonly held: ToolSet,
   pub readonly jobs: ProofOnly<List<Job>>,
 }
   // No tool has two numbers, and no need is made up. That's all that a lower bound relies on.
@@ -30,12 +32,12 @@ pub type Workshop {
   claim every job, set in @needs { has_numbers_of(set, @jobs[job].tools, @tools) }
   claim @needs.size * @tools.size <= max_bits
 
-pub fn Workshop.new(jobs: [Job], places: Size) -> Workshop {
-  claim result.places == places and result.jobs == jobs and result.tools == all_tools(jobs)
+pub fn Workshop.new(start: [Text], jobs: [Job], places: Size) -> Workshop {
+  claim result.places == places and result.jobs == jobs and result.tools == all_tools(start, jobs)
   claim never panics except [too_large_for_memory]
   claim before too_large_for_memory() { jobs.size * jobs.sum(job => job.tools.size) > max_bits }
 
-  tools = all_tools(jobs)
+  tools = all_tools(start, jobs)
   prove jobs.size * tools.size <= jobs.size * jobs.sum(job => job.tools.size)
   if i128(jobs.size) * i128(tools.size) > max_bits { too_large_for_memory() }
   numbers = numbers_of(tools)
@@ -43,14 +45,17 @@ pub fn Workshop.new(jobs: [Job], places: Size) -> Workshop {
     places,
     tools,
     needs: jobs.map(job => numbered(job.tools, numbers)),
+    held: numbered(start, numbers),
     jobs: proof_only(jobs),
   }
 }
 
-pub fn all_tools(jobs: [Job]) -> List<Text> {
+pub fn all_tools(start: [Text], jobs: [Job]) -> List<Text> {
   claim result.size <= jobs.sum(job => job.tools.size)
 
-  Set.of(jobs.flat_map(job => job.tools)).keys()
+  var tools = Set.of(jobs.flat_map(job => job.tools))
+  tools.extend(start)
+  tools.keys()
 }
 
 pub fn too_large_for_memory() -> never { panic("there are too many jobs and tools for any memory") }

@@ -12,14 +12,16 @@ pub fn jobs_of(words: Str) -> List<Job> {
 }
 
 pub fn jobs_needing(needs: [Tools]) -> List<Job> {
-  List.filled_by(needs.size, index => {
-    var tools = List<Text>()
-    for tool in 0..6 {
-      if (needs[index] >> tool) & 1 == 1 { tools.push("tool {tool}") }
-    }
+  List.filled_by(needs.size, index => Job { name: "job {index}", tools: names_of(needs[index]) })
+}
 
-    Job { name: "job {index}", tools }
-  })
+pub fn names_of(tools: Tools) -> List<Text> {
+  var names = List<Text>()
+  for tool in 0..6 {
+    if (tools >> tool) & 1 == 1 { names.push("tool {tool}") }
+  }
+
+  names
 }
 
 pub fn size_of(tools: Int) -> Size { u64(tools).count_ones() }
@@ -29,8 +31,8 @@ pub fn smallest_rack(needs: [Tools]) -> Size { needs.map(tools => size_of(tools)
 // Follows the steps as an operator would, and counts the swaps. Returns none if a step can't be
 // followed, the rack overflows, a job lacks a tool, or a job isn't done exactly once. It also
 // returns none if a tool is put in before it's needed, or taken out when there was room for it.
-pub fn follow(jobs: [Job], places: Size, steps: [Step]) -> Int? {
-  var held = Set<Text>(), done = Set<Size>(), swaps = 0
+pub fn follow(jobs: [Job], places: Size, steps: [Step], start: [Text] = []) -> Int? {
+  var held = Set.of(start), done = Set<Size>(), swaps = 0
   for step in steps {
     for tool in step.unload {
       if not held.has(tool) { return none }
@@ -114,8 +116,8 @@ pub fn told(jobs: [Job], steps: [Step]) -> List<Text> {
 }
 
 // Tries every rack before every job, with no rule about which tools to keep.
-pub fn fewest_swaps_in_order(needs: [Tools], places: Size) -> Int {
-  var reached: List<(Int, Int)> = [(0, 0)]
+pub fn fewest_swaps_in_order(needs: [Tools], places: Size, start: Tools = 0) -> Int {
+  var reached: List<(Int, Int)> = [(start, 0)]
   for needed in needs {
     var next = List<(Int, Int)>()
     for held in 0..64 {
@@ -130,8 +132,9 @@ pub fn fewest_swaps_in_order(needs: [Tools], places: Size) -> Int {
   reached.map(((_, swaps)) => swaps).min() else panic("every job fits")
 }
 
-pub fn fewest_swaps_in_any_order(needs: [Tools], places: Size) -> Int {
-  orders_of(needs).map(order => fewest_swaps_in_order(order, places)).min() else panic("no order")
+pub fn fewest_swaps_in_any_order(needs: [Tools], places: Size, start: Tools = 0) -> Int {
+  orders_of(needs).map(order => fewest_swaps_in_order(order, places, start)).min()
+    else panic("no order")
 }
 
 pub fn orders_of<T: Copy + Owned>(items: [T]) -> List<List<T>> {
