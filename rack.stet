@@ -6,6 +6,7 @@ pub module
 must only panic explicitly
 
 import ./src/bounds
+import ./src/checking
 import ./src/placing
 import ./src/proofs/forced
 import ./src/proofs/runs
@@ -18,6 +19,8 @@ pub type Job = rules.Job
 pub type Step = rules.Step
 pub type Placed = rules.Placed
 pub type Rack = rules.Rack
+pub type ImpossibleRack = checking.ImpossibleRack
+pub type RackFault = checking.RackFault
 
 pub data Options {
   // How much work to spend on looking for a better order. With 0, the jobs stay as they're listed.
@@ -114,6 +117,14 @@ pub fn plan(jobs: [Job], places: Size, options: Options = Options {}) -> Plan fa
     jobs.size * jobs.sum(job => job.tools.size) > 1 << 60
   }
 
+  // A caller that catches this call's failure expects just the one type.
+  plan_from(Rack {}, jobs, places, options) catch ImpossibleRack { never }
+}
+
+// The same, for a rack that starts as given, such as an earlier plan's `final_rack`.
+pub fn plan_from(start: Rack, jobs: [Job], places: Size, options: Options = Options {}) -> Plan
+    fails ImpossibleRack | TooManyTools {
+  checking.check(start, places)
   oversized = oversized_jobs(jobs, places)
   if not oversized.is_empty() {
     prove every rival: List<Step> { not rules.is_workable(rival, jobs, places) } by {
@@ -125,15 +136,17 @@ pub fn plan(jobs: [Job], places: Size, options: Options = Options {}) -> Plan fa
     fail TooManyTools { places, jobs: oversized }
   }
 
-  var found = plan_swaps(jobs, places, options)
-  found.final_rack = placing.assign_places(edit found.steps, jobs)
+  // Ties are broken by the tools' order, which mustn't depend on how the rack was written.
+  held = placing.in_place_order(start.tools).values()
+  var found = plan_swaps(held, jobs, places, options)
+  found.final_rack = placing.assign_places(edit found.steps, start, jobs)
   found
 }
 
 // Orders the jobs and plans their swaps, but gives no places.
-fn plan_swaps(jobs: [Job], places: Size, options: Options) -> Plan {
+fn plan_swaps(start: [Text], jobs: [Job], places: Size, options: Options) -> Plan {
   listed = List.filled_by(jobs.size, job => Size(job))
-  as_listed = plan_in_order(jobs, listed, places, bounds.by_tool_count([], jobs, places))
+  as_listed = plan_in_order(start, jobs, listed, places, bounds.by_tool_count(start, jobs, places))
   prove every rival: List<Step> {
     if rules.is_workable(rival, jobs, places) and rules.is_as_listed(rival) {
       as_listed.swaps <= rules.swaps_in(rival)
@@ -145,18 +158,24 @@ fn plan_swaps(jobs: [Job], places: Size, options: Options) -> Plan {
   // Just setting up a search can take minutes on a long list, so skip it all if it isn't needed.
   if options.effort == 0 or as_listed.swaps == as_listed.lower_bound { return as_listed }
 
-  shop = Workshop.new([], jobs, places)
+  shop = Workshop.new(start, jobs, places)
   found =
     search.better_order(shop, as_listed.swaps, as_listed.lower_bound, options.effort, options.seed)
   order = found.order else return Plan { ..as_listed, lower_bound: found.lower_bound }
-  plan_in_order(jobs, order, places, found.lower_bound)
+  plan_in_order(start, jobs, order, places, found.lower_bound)
 }
 
-fn plan_in_order(jobs: [Job], order: [Size], places: Size, lower_bound: Int) -> Plan {
+fn plan_in_order(
+  start: [Text],
+  jobs: [Job],
+  order: [Size],
+  places: Size,
+  lower_bound: Int,
+) -> Plan {
   proved require every job in order { job < jobs.size and jobs[job].places_needed() <= places }
   claim result.swaps == rules.swaps_in(result.steps)
 
-  steps = swapping.steps_for([], jobs, order, places)
+  steps = swapping.steps_for(start, jobs, order, places)
 
   // No list that fits in memory has more swaps than an Int holds.
   prove every step in steps { step.unload.size <= jobs.sum(job => job.tools.size) }

@@ -7,8 +7,8 @@ import ./rules { Job, Placed, Rack, Step }
 type Layout { tools: Map<Int, Text>, places: Map<Text, Size> }
 
 // Fills in the steps' places, and returns the rack as the last step leaves it.
-pub fn assign_places(edit steps: [Step], jobs: [Job]) -> Rack {
-  var layout = Layout { tools: Map(), places: Map() }
+pub fn assign_places(edit steps: [Step], start: Rack, jobs: [Job]) -> Rack {
+  var layout = Layout.new(start)
   for edit step in steps {
     step.unload_places = layout.take_out(step.unload)
     step.load_places = layout.put_in(step.load)
@@ -20,6 +20,12 @@ pub fn assign_places(edit steps: [Step], jobs: [Job]) -> Rack {
 
 pub fn in_place_order(tools: Map<Int, Text>) -> Map<Int, Text> {
   Map.of(tools.keys().sorted(), place => (place, tools[place]))
+}
+
+fn Layout.new(start: Rack) -> Layout {
+  var places = Map<Text, Size>()
+  for place, tool in start.tools { places[tool] = place }
+  Layout { tools: start.tools, places }
 }
 
 // Returns the places that the tools were in.

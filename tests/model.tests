@@ -11,6 +11,10 @@ pub fn jobs_of(words: Str) -> List<Job> {
   words.words().map(word => Job { name: word, tools: word.char_list().map(letter => "{letter}") })
 }
 
+pub fn job_of(name: Str, tools: Str) -> Job {
+  Job { name, tools: tools.words().map(tool => Text(tool)) }
+}
+
 pub fn jobs_needing(needs: [Tools]) -> List<Job> {
   List.filled_by(needs.size, index => Job { name: "job {index}", tools: names_of(needs[index]) })
 }
@@ -60,8 +64,9 @@ pub fn without_places(steps: [Step]) -> List<Step> {
 // Follows the steps place by place, and returns the rack that they leave. Returns none if a tool
 // isn't where a step says, or if the new tools don't go in as the job lists them, each into the
 // lowest empty place.
-pub fn follow_places(jobs: [Job], places: Size, steps: [Step]) -> Rack? {
+pub fn follow_places(jobs: [Job], places: Size, steps: [Step], start: Rack = Rack {}) -> Rack? {
   var row = List<Text?>.filled(places, none)
+  for place, tool in start.tools { row[place] = some(tool) }
   for step in steps {
     if step.unload_places.size != step.unload.size { return none }
     for at, place in step.unload_places {
@@ -101,6 +106,13 @@ pub fn rack_of(words: Str) -> Rack {
   Rack {
     tools: by_place(words.words().map(word => if word == "-" { none } else { some(Text(word)) })),
   }
+}
+
+// Puts the tools in places that are chosen at random.
+pub fn scattered(tools: [Text], places: Size, seed: Int) -> Rack {
+  var rng = random.new(seed), order = List.filled_by(places, place => place)
+  rng.shuffle(edit order)
+  Rack { tools: Map.of_pairs(List.filled_by(tools.size, at => (order[at], Text(tools[at])))) }
 }
 
 // Tells a step as in "-red@0 +white@0 Daisy: white@0 green@1".
