@@ -7,9 +7,9 @@ must only panic explicitly
 
 import ./src/bounds
 import ./src/checking
+import ./src/pinning
 import ./src/placing
 import ./src/proofs/forced
-import ./src/proofs/runs
 import ./src/rules
 import ./src/search
 import ./src/swapping
@@ -21,6 +21,8 @@ pub type Placed = rules.Placed
 pub type Rack = rules.Rack
 pub type ImpossibleRack = checking.ImpossibleRack
 pub type RackFault = checking.RackFault
+pub type NoRoom = checking.NoRoom
+pub type Misfit = checking.Misfit
 
 pub data Options {
   // How much work to spend on looking for a better order. With 0, the jobs stay as they're listed.
@@ -50,6 +52,8 @@ pub fn Plan.order(self) -> List<Size> {
 // A job that needs more tools than the rack holds. `job` is its position in the caller's list.
 pub data Oversized { job: Size, name: Text, tool_count: Size }
 
+// This is how `plan` reports a `NoRoom`. It's a type of its own, with no count of pins, since a new
+// field here or in `Oversized` would stop a caller's patterns from building.
 pub data TooManyTools { places: Size, jobs: List<Oversized> }
 
 TooManyTools is Shown {
@@ -117,28 +121,25 @@ pub fn plan(jobs: [Job], places: Size, options: Options = Options {}) -> Plan fa
     jobs.size * jobs.sum(job => job.tools.size) > 1 << 60
   }
 
-  // A caller that catches this call's failure expects just the one type.
-  plan_from(Rack {}, jobs, places, options) catch ImpossibleRack { never }
+  plan_from(Rack {}, jobs, places, options) catch e {
+    NoRoom(problem) = e else never
+    oversized = problem.jobs.map(misfit => {
+      Oversized { job: misfit.job, name: misfit.name, tool_count: misfit.tool_count }
+    })
+
+    fail TooManyTools { places, jobs: oversized }
+  }
 }
 
 // The same, for a rack that starts as given, such as an earlier plan's `final_rack`.
 pub fn plan_from(start: Rack, jobs: [Job], places: Size, options: Options = Options {}) -> Plan
-    fails ImpossibleRack | TooManyTools {
-  checking.check(start, places)
-  oversized = oversized_jobs(jobs, places)
-  if not oversized.is_empty() {
-    prove every rival: List<Step> { not rules.is_workable(rival, jobs, places) } by {
-      if rules.is_workable(rival, jobs, places) {
-        runs.every_job_fits(rival, oversized[0].job, jobs, places)
-      }
-    }
+    fails ImpossibleRack | NoRoom {
+  checking.check_rack(start, places)
+  misfits = checking.misfits(start, jobs, places)
+  if not misfits.is_empty() { fail NoRoom { places, jobs: misfits } }
 
-    fail TooManyTools { places, jobs: oversized }
-  }
-
-  // Ties are broken by the tools' order, which mustn't depend on how the rack was written.
-  held = placing.in_place_order(start.tools).values()
-  var found = plan_swaps(held, jobs, places, options)
+  free = pinning.set_aside(start, jobs, places)
+  var found = plan_swaps(free.start, free.jobs, free.places, options)
   found.final_rack = placing.assign_places(edit found.steps, start, jobs)
   found
 }
@@ -182,20 +183,6 @@ fn plan_in_order(
   prove rules.swaps_in(steps) <= steps.size * jobs.sum(job => job.tools.size)
   swaps = Int.of(steps.sum(step => i128(step.unload.size))) else workshop.too_large_for_memory()
   Plan { steps, swaps, lower_bound }
-}
-
-fn oversized_jobs(jobs: [Job], places: Size) -> List<Oversized> {
-  claim names_oversized(result, jobs, places)
-
-  var oversized = List<Oversized>()
-  for index, job in jobs {
-    tool_count = job.tool_count()
-    if tool_count > places {
-      oversized.push(Oversized { job: index, name: job.name, tool_count })
-    }
-  }
-
-  oversized
 }
 
 // The list has each job that doesn't fit, with its name and its number of tools, and no others.

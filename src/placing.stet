@@ -15,7 +15,7 @@ pub fn assign_places(edit steps: [Step], start: Rack, jobs: [Job]) -> Rack {
     step.job_tools = layout.find(Set.of(jobs[step.job].tools).keys())
   }
 
-  Rack { tools: in_place_order(layout.tools) }
+  Rack { tools: in_place_order(layout.tools), pinned: start.pinned }
 }
 
 pub fn in_place_order(tools: Map<Int, Text>) -> Map<Int, Text> {

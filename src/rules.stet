@@ -46,6 +46,8 @@ pub data Placed { tool: Text, place: Size }
 pub data Rack {
   // The tool in each place, counting from 0. A place that isn't here is empty.
   tools: Map<Int, Text> = Map(),
+  // Tools in the rack that are never taken out.
+  pinned: List<Text> = [],
 }
 
 pub spec fn has_no_repeats<T: Exact>(items: [T]) -> Bool { items.all_distinct(item => item) }

@@ -62,15 +62,15 @@ pub fn without_places(steps: [Step]) -> List<Step> {
 }
 
 // Follows the steps place by place, and returns the rack that they leave. Returns none if a tool
-// isn't where a step says, or if the new tools don't go in as the job lists them, each into the
-// lowest empty place.
+// isn't where a step says, if a pinned one is taken out, or if the new tools don't go in as the job
+// lists them, each into the lowest empty place.
 pub fn follow_places(jobs: [Job], places: Size, steps: [Step], start: Rack = Rack {}) -> Rack? {
   var row = List<Text?>.filled(places, none)
   for place, tool in start.tools { row[place] = some(tool) }
   for step in steps {
     if step.unload_places.size != step.unload.size { return none }
     for at, place in step.unload_places {
-      if row[place] != step.unload[at] { return none }
+      if row[place] != step.unload[at] or start.pinned.has(step.unload[at]) { return none }
       row[place] = none
     }
 
@@ -89,7 +89,7 @@ pub fn follow_places(jobs: [Job], places: Size, steps: [Step], start: Rack = Rac
     if step != (Step { ..step, load, load_places, job_tools }) { return none }
   }
 
-  Rack { tools: by_place(row) }
+  Rack { tools: by_place(row), pinned: start.pinned }
 }
 
 pub fn by_place(row: [Text?]) -> Map<Int, Text> {
@@ -102,9 +102,10 @@ pub fn by_place(row: [Text?]) -> Map<Int, Text> {
 }
 
 // The words are a rack's tools from place 0 on, and "-" is an empty place.
-pub fn rack_of(words: Str) -> Rack {
+pub fn rack_of(words: Str, pinned: [Text] = []) -> Rack {
   Rack {
     tools: by_place(words.words().map(word => if word == "-" { none } else { some(Text(word)) })),
+    pinned,
   }
 }
 
@@ -128,12 +129,17 @@ pub fn told(jobs: [Job], steps: [Step]) -> List<Text> {
 }
 
 // Tries every rack before every job, with no rule about which tools to keep.
-pub fn fewest_swaps_in_order(needs: [Tools], places: Size, start: Tools = 0) -> Int {
+pub fn fewest_swaps_in_order(
+  needs: [Tools],
+  places: Size,
+  start: Tools = 0,
+  pinned: Tools = 0,
+) -> Int {
   var reached: List<(Int, Int)> = [(start, 0)]
   for needed in needs {
     var next = List<(Int, Int)>()
     for held in 0..64 {
-      if held & needed != needed or size_of(held) > places { continue }
+      if held & needed != needed or held & pinned != pinned or size_of(held) > places { continue }
       swaps = reached.map(((before, so_far)) => so_far + size_of(before & ~held)).min()
       next.push((held, swaps else panic("every job fits")))
     }
@@ -144,8 +150,13 @@ pub fn fewest_swaps_in_order(needs: [Tools], places: Size, start: Tools = 0) -> 
   reached.map(((_, swaps)) => swaps).min() else panic("every job fits")
 }
 
-pub fn fewest_swaps_in_any_order(needs: [Tools], places: Size, start: Tools = 0) -> Int {
-  orders_of(needs).map(order => fewest_swaps_in_order(order, places, start)).min()
+pub fn fewest_swaps_in_any_order(
+  needs: [Tools],
+  places: Size,
+  start: Tools = 0,
+  pinned: Tools = 0,
+) -> Int {
+  orders_of(needs).map(order => fewest_swaps_in_order(order, places, start, pinned)).min()
     else panic("no order")
 }
 

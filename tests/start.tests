@@ -62,6 +62,11 @@ test "a rack that can't be is refused, whatever the jobs are" {
     tool: "red",
   }
 
+  expect rack.plan_from(rack_of("red green", ["gold"]), jobs, 2) fails ImpossibleRack {
+    fault: :pinned_but_absent,
+    tool: "gold",
+  }
+
   start = Rack { tools: Map.of_pairs([(each(-1, Int.min_value(), Int.max_value()), "red")]) }
   expect rack.plan_from(start, jobs, 2) fails ImpossibleRack { fault: :no_such_place, tool: "red" }
 }
@@ -70,6 +75,8 @@ test "the message gives the fault and the tool" {
   expect "{ImpossibleRack { fault: :no_such_place, tool: "blue" }}"
     == `"blue" is in a place that the rack doesn't have`
   expect "{ImpossibleRack { fault: :in_two_places, tool: "red" }}" == `"red" is in two places`
+  expect "{ImpossibleRack { fault: :pinned_but_absent, tool: "gold" }}"
+    == `"gold" is pinned, but isn't in the rack`
 }
 
 test "equal racks give the same plan, however they were written" {
