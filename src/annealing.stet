@@ -27,7 +27,7 @@ pub fn improve(shop: Workshop, start: [Size], target: Int, effort: Size, seed: I
   claim is_permutation(result, start)
   claim never panics
 
-  if start.size < 3 { return copy start }
+  if start.size < 2 { return copy start }
 
   var walk = Walk.new(shop, start), rng = random.new(seed)
   var best = copy start, fewest = walk.swaps()

@@ -24,8 +24,9 @@ pub fn by_tool_count(start: [Text], jobs: [Job], places: Size) -> Int {
 }
 
 // Each job but the first comes after some other, and costs at least what its cheapest neighbor
-// would. One small job is a cheap neighbor for all the rest, and leaving jobs out never adds swaps,
-// so this also tries it without the smaller ones.
+// would. The first costs what it does from the starting rack. One small job is a cheap neighbor for
+// all the rest, and leaving jobs out never adds swaps, so this also tries it without the smaller
+// ones.
 pub fn by_neighbors(shop: Workshop, largest_first: [Size]) -> Int {
   proved require shop.can_order(largest_first)
   claim is_lower_bound(result, shop) and result <= shop.most_swaps(shop.needs.size)
@@ -36,7 +37,8 @@ pub fn by_neighbors(shop: Workshop, largest_first: [Size]) -> Int {
     jobs = largest_first[..count]
     costs = List.filled_by(count, at => cheapest_neighbor(shop, jobs, at))
     prove costs.sum() <= shop.most_swaps(count) <= shop.most_swaps(shop.needs.size)
-    highest = costs.max() else panic("there are two jobs or more")
+    savings = List.filled_by(count, at => costs[at] - cost_as_first(shop, jobs[at]))
+    highest = savings.max() else panic("there are two jobs or more")
     prove every rival: List<Step> {
       if rivals.works(rival, shop) { swaps_in(rival) >= costs.sum() - highest }
     } by {
@@ -48,6 +50,11 @@ pub fn by_neighbors(shop: Workshop, largest_first: [Size]) -> Int {
   }
 
   bound
+}
+
+fn cost_as_first(shop: Workshop, job: Size) -> Int {
+  var tools = copy shop.needs[job]
+  max(tools.add_all(shop.held) - shop.places, 0)
 }
 
 // Returns the fewest swaps that it takes to get to the job at this position from any of the others.

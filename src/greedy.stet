@@ -28,7 +28,8 @@ pub fn order(shop: Workshop, jobs: [Size]) -> List<Size> {
   done
 }
 
-// Guesses what the rack holds: the tools of as many of the latest jobs as fit together.
+// Guesses what the rack holds: the tools of as many of the latest jobs as fit together, and
+// those that it started with if they fit too.
 fn recent_tools(shop: Workshop, done: [Size]) -> ToolSet {
   proved require shop.has_jobs(done)
   claim result.is_for(shop.tools.size)
@@ -36,9 +37,9 @@ fn recent_tools(shop: Workshop, done: [Size]) -> ToolSet {
 
   var tools = shop.no_tools(), wider = shop.no_tools()
   for job in reverse done {
-    if wider.add_all(shop.needs[job]) > shop.places { break }
+    if wider.add_all(shop.needs[job]) > shop.places { return tools }
     tools.copy_from(wider)
   }
 
-  tools
+  if wider.add_all(shop.held) > shop.places { tools } else { wider }
 }

@@ -5,3 +5,8 @@ test "the next job is the one that needs the fewest tools besides those just use
   shop = Workshop.new([], jobs_of("ab de bc ad"), 3)
   expect order(shop, shop.listed_order()) == [0, 2, 3, 1]
 }
+
+test "the first job is the one that best suits the starting tools" {
+  shop = Workshop.new(["d", "e"], jobs_of("ab bc cd de"), 2)
+  expect order(shop, shop.listed_order()) == [3, 2, 1, 0]
+}

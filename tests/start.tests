@@ -121,3 +121,19 @@ test "from any rack, the bound holds, and a short list meets it" (
   plan = rack.plan_from(start, jobs, places)
   expect plan.swaps == fewest and plan.lower_bound == fewest
 }
+
+test "the quick bounds count from the starting rack" {
+  expect rack.plan_from(rack_of("x y"), jobs_of("ab cd ab"), 2, as_listed).lower_bound == 4
+
+  // The first job costs two swaps, and each of the others costs one.
+  jobs = jobs_of("ab ac ad bc bd cd")
+  expect rack.plan_from(rack_of("x y"), jobs, 2, Options { effort: 1 }).lower_bound == 7
+}
+
+test "a dozen jobs get a best order from yesterday's rack, and a bound that says so" {
+  day = each(0..4)
+  yesterday = rack.plan(model.random_jobs(day, 12, 30, 3, 9), 15, as_listed).final_rack
+  start = Rack { ..yesterday, pinned: [yesterday.tools[0]] }
+  plan = rack.plan_from(start, model.random_jobs(day + 1, 12, 30, 3, 9), 15)
+  expect plan.swaps > 0 and plan.lower_bound == plan.swaps
+}
