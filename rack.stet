@@ -138,8 +138,16 @@ pub fn plan_from(start: Rack, jobs: [Job], places: Size, options: Options = Opti
   misfits = checking.misfits(start, jobs, places)
   if not misfits.is_empty() { fail NoRoom { places, jobs: misfits } }
 
-  free = pinning.set_aside(start, jobs, places)
-  var found = plan_swaps(free.start, free.jobs, free.places, options)
+  pins = Set.of(start.pinned)
+  held = pinning.unpinned_tools(start, pins)
+
+  // With no pins, don't spend time and memory on a copy of the jobs.
+  var found = if pins.is_empty() {
+    plan_swaps(held, jobs, places, options)
+  } else {
+    plan_swaps(held, pinning.unpinned_jobs(jobs, pins), places - pins.size, options)
+  }
+
   found.final_rack = placing.assign_places(edit found.steps, start, jobs)
   found
 }

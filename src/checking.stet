@@ -49,6 +49,9 @@ pub fn misfits(start: Rack, jobs: [Job], places: Size) -> List<Misfit> {
   pins = Set.of(start.pinned)
   var found = List<Misfit>()
   for index, job in jobs {
+    // Most jobs would fit even if they listed no tool twice and used no pin.
+    if job.tools.size + pins.size <= places { continue }
+
     tool_count = job.tool_count()
     unused_pins = pins.size - Set.of(job.tools.filter(tool => pins.has(tool))).size
     if tool_count + unused_pins > places {

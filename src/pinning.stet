@@ -4,18 +4,15 @@
 import ./placing
 import ./rules { Job, Rack }
 
-pub data Unpinned { start: List<Text>, jobs: List<Job>, places: Size }
-
-pub fn set_aside(start: Rack, jobs: [Job], places: Size) -> Unpinned {
-  pins = Set.of(start.pinned)
-  Unpinned {
-    // Ties are broken by the tools' order, which mustn't depend on how the rack was written.
-    start: without(placing.in_place_order(start.tools).values(), pins),
-    jobs: jobs.map(job => Job { name: job.name, tools: without(job.tools, pins) }),
-    places: places - pins.size,
-  }
+// Ties are broken by the order of these tools, so it mustn't depend on how the rack was written.
+pub fn unpinned_tools(start: Rack, pins: Set<Text>) -> List<Text> {
+  without_pins(placing.in_place_order(start.tools).values(), pins)
 }
 
-fn without(tools: [Text], pins: Set<Text>) -> List<Text> {
+pub fn unpinned_jobs(jobs: [Job], pins: Set<Text>) -> List<Job> {
+  jobs.map(job => Job { name: job.name, tools: without_pins(job.tools, pins) })
+}
+
+fn without_pins(tools: [Text], pins: Set<Text>) -> List<Text> {
   tools.filter(tool => not pins.has(tool))
 }

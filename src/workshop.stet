@@ -53,7 +53,8 @@ pub fn Workshop.new(start: [Text], jobs: [Job], places: Size) -> Workshop {
 pub fn all_tools(start: [Text], jobs: [Job]) -> List<Text> {
   claim result.size <= jobs.sum(job => job.tools.size)
 
-  var tools = Set.of(jobs.flat_map(job => job.tools))
+  var tools = Set<Text>()
+  for job in jobs { tools.extend(job.tools) }
   tools.extend(start)
   tools.keys()
 }
