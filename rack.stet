@@ -73,20 +73,20 @@ pub fn plan(jobs: [Job], places: Size, options: Options = Options {}) -> Plan fa
 
   // Jobs that somebody could do in this rack are never refused.
   claim every rival: List<Step> {
-    if rules.is_workable(rival, jobs, places) { succeeds }
+    if rules.is_workable(rival, [], jobs, places) { succeeds }
   }
 
   // Every job is done once and finds all its tools, and the rack is never too full.
-  claim if succeeds { rules.is_workable(result.steps, jobs, places) }
+  claim if succeeds { rules.is_workable(result.steps, [], jobs, places) }
 
   // A tool is only loaded just before a job that needs it, and only unloaded to make room.
-  claim if succeeds { rules.changes_only_as_needed(result.steps, jobs, places) }
+  claim if succeeds { rules.changes_only_as_needed(result.steps, [], jobs, places) }
 
   // No other way to do the jobs in this order has fewer swaps.
   claim if succeeds { result.swaps == rules.swaps_in(result.steps) }
   claim every rival: List<Step> {
     if succeeds
-        and rules.is_workable(rival, jobs, places)
+        and rules.is_workable(rival, [], jobs, places)
         and rules.follows(rival, result.steps.map(step => step.job)) {
       result.swaps <= rules.swaps_in(rival)
     }
@@ -95,7 +95,7 @@ pub fn plan(jobs: [Job], places: Size, options: Options = Options {}) -> Plan fa
   // The plan is never worse than any way to do the jobs as they're listed, and it only leaves the
   // listed order if it's better than them all.
   claim every rival: List<Step> {
-    if succeeds and rules.is_workable(rival, jobs, places) and rules.is_as_listed(rival) {
+    if succeeds and rules.is_workable(rival, [], jobs, places) and rules.is_as_listed(rival) {
       result.swaps <= rules.swaps_in(rival)
         and (rules.is_as_listed(result.steps) or result.swaps < rules.swaps_in(rival))
     }
@@ -103,7 +103,7 @@ pub fn plan(jobs: [Job], places: Size, options: Options = Options {}) -> Plan fa
 
   // No way to do the jobs, in any order, has fewer swaps than the lower bound.
   claim every rival: List<Step> {
-    if succeeds and rules.is_workable(rival, jobs, places) {
+    if succeeds and rules.is_workable(rival, [], jobs, places) {
       result.lower_bound <= rules.swaps_in(rival)
     }
   }
@@ -154,14 +154,29 @@ pub fn plan_from(start: Rack, jobs: [Job], places: Size, options: Options = Opti
 
 // Orders the jobs and plans their swaps, but gives no places.
 fn plan_swaps(start: [Text], jobs: [Job], places: Size, options: Options) -> Plan {
+  proved require rules.has_no_repeats(start) and start.size <= places
+  proved require every job in jobs { job.places_needed() <= places }
+  claim rules.is_workable(result.steps, start, jobs, places)
+  claim rules.changes_only_as_needed(result.steps, start, jobs, places)
+  claim result.swaps == rules.swaps_in(result.steps) and 0 <= result.lower_bound <= result.swaps
+  claim every rival: List<Step> {
+    if rules.is_workable(rival, start, jobs, places) { result.stands_up_to(rival) }
+  }
+
+  claim if options.effort == 0 { rules.is_as_listed(result.steps) }
+  claim never panics except [workshop.too_large_for_memory]
+  claim before workshop.too_large_for_memory() {
+    jobs.size * (start.size + jobs.sum(job => job.tools.size)) > 1 << 60
+  }
+
   listed = List.filled_by(jobs.size, job => Size(job))
   as_listed = plan_in_order(start, jobs, listed, places, bounds.by_tool_count(start, jobs, places))
   prove every rival: List<Step> {
-    if rules.is_workable(rival, jobs, places) and rules.is_as_listed(rival) {
+    if rules.is_workable(rival, start, jobs, places) and rules.is_as_listed(rival) {
       as_listed.swaps <= rules.swaps_in(rival)
     }
   } by {
-    forced.rival_pays(rival, jobs.size, jobs, listed, places)
+    forced.rival_pays(rival, jobs.size, start, jobs, listed, places)
   }
 
   // Just setting up a search can take minutes on a long list, so skip it all if it isn't needed.
@@ -181,6 +196,7 @@ fn plan_in_order(
   places: Size,
   lower_bound: Int,
 ) -> Plan {
+  proved require rules.has_no_repeats(start) and start.size <= places
   proved require every job in order { job < jobs.size and jobs[job].places_needed() <= places }
   claim result.swaps == rules.swaps_in(result.steps)
 
@@ -191,6 +207,17 @@ fn plan_in_order(
   prove rules.swaps_in(steps) <= steps.size * jobs.sum(job => job.tools.size)
   swaps = Int.of(steps.sum(step => i128(step.unload.size))) else workshop.too_large_for_memory()
   Plan { steps, swaps, lower_bound }
+}
+
+// The rival doesn't beat the lower bound, and if it keeps the plan's order, it doesn't beat the
+// plan. If it keeps the listed order, it doesn't either, and it only ties if the plan does too.
+spec fn Plan.stands_up_to(self, rival: [Step]) -> Bool {
+  @lower_bound <= rules.swaps_in(rival)
+    and (if rules.follows(rival, @steps.map(step => step.job)) { @swaps <= rules.swaps_in(rival) })
+    and if rules.is_as_listed(rival) {
+      @swaps <= rules.swaps_in(rival)
+        and (rules.is_as_listed(@steps) or @swaps < rules.swaps_in(rival))
+    }
 }
 
 // The list has each job that doesn't fit, with its name and its number of tools, and no others.

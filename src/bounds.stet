@@ -8,16 +8,17 @@ import ./workshop { Workshop, all_tools }
 
 // Each tool is in the rack at some time, and only so many can be there at the end.
 pub fn by_tool_count(start: [Text], jobs: [Job], places: Size) -> Int {
+  proved require start.size <= places
   claim 0 <= result <= all_tools(start, jobs).size
   claim every rival: List<Step> {
-    if is_workable(rival, jobs, places) { result <= swaps_in(rival) }
+    if is_workable(rival, start, jobs, places) { result <= swaps_in(rival) }
   }
 
   tools = all_tools(start, jobs)
   prove every rival: List<Step> {
-    if is_workable(rival, jobs, places) { swaps_in(rival) >= tools.size - places }
+    if is_workable(rival, start, jobs, places) { swaps_in(rival) >= tools.size - places }
   } by {
-    rivals.all_tools_force_swaps(rival, tools, jobs, places)
+    rivals.all_tools_force_swaps(rival, tools, start, jobs, places)
   }
 
   max(tools.size - places, 0)
@@ -29,7 +30,7 @@ pub fn by_tool_count(start: [Text], jobs: [Job], places: Size) -> Int {
 // ones.
 pub fn by_neighbors(shop: Workshop, largest_first: [Size]) -> Int {
   proved require shop.can_order(largest_first)
-  claim is_lower_bound(result, shop) and result <= shop.most_swaps(shop.needs.size)
+  claim is_lower_bound(result, shop) and result <= shop.most_swaps(shop.needs.size + 1)
   claim never panics
 
   var bound = 0, count = largest_first.size
@@ -43,6 +44,7 @@ pub fn by_neighbors(shop: Workshop, largest_first: [Size]) -> Int {
       if rivals.works(rival, shop) { swaps_in(rival) >= costs.sum() - highest }
     } by {
       neighbors_force_swaps(rival, jobs, costs, shop)
+      start_forces_swaps(rival, jobs[rivals.earliest(jobs, rival)], shop)
     }
 
     bound = max(bound, costs.sum() - highest)
@@ -53,6 +55,11 @@ pub fn by_neighbors(shop: Workshop, largest_first: [Size]) -> Int {
 }
 
 fn cost_as_first(shop: Workshop, job: Size) -> Int {
+  proved require job < shop.needs.size
+  claim result == max(run_size(true, [], shop.needs[job], shop) - shop.places, 0)
+  claim result <= shop.most_swaps(1)
+  claim never panics
+
   var tools = copy shop.needs[job]
   max(tools.add_all(shop.held) - shop.places, 0)
 }

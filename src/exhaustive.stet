@@ -33,7 +33,7 @@ type Attempt {
 
 pub fn raise_bound(shop: Workshop, largest_first: [Size], known: Int, effort: Size) -> Outcome {
   proved require shop.can_order(largest_first) and is_lower_bound(known, shop)
-  proved require known <= shop.most_swaps(shop.needs.size)
+  proved require known <= shop.most_swaps(shop.needs.size + 1)
   claim result.lower_bound >= known and is_lower_bound(result.lower_bound, shop)
   claim if result.best is some(best) { is_permutation(best, largest_first) }
   claim never panics

@@ -36,8 +36,8 @@ pub fn Groups.new(shop: Workshop) -> Groups {
 pub fn Groups.expand(self, shop: Workshop, leader_order: [Size]) -> List<Size> {
   proved require @are_for(shop) and is_permutation(leader_order, @leaders) and shop.all_fit()
   claim is_permutation(result, shop.listed_order())
-  claim forced_swaps(result.size, shop.jobs, result, shop.places)
-    <= forced_swaps(leader_order.size, shop.jobs, leader_order, shop.places)
+  claim forced_swaps(result.size, shop.start, shop.jobs, result, shop.places)
+    <= forced_swaps(leader_order.size, shop.start, shop.jobs, leader_order, shop.places)
   claim never panics
 
   var turn_of = List.filled(@leader_of.size, 0)
@@ -58,10 +58,13 @@ pub fn Groups.expand(self, shop: Workshop, leader_order: [Size]) -> List<Size> {
     }
 
     if order.size > 0 {
-      forced.covered_costs_no_more(order.size, turns, shop.jobs, order, leader_order, shop.places)
+      forced.covered_costs_no_more(
+        order.size, turns, shop.start, shop.jobs, order, leader_order, shop.places,
+      )
       forced.only_grow(
         turns[order.size - 1] + 1,
         leader_order.size,
+        shop.start,
         shop.jobs,
         leader_order,
         shop.places,

@@ -56,10 +56,10 @@ pub spec fn Step.applied_to(self, rack: [Text]) -> [Text] {
   rack.filter(tool => not @unload.has(tool)) + @load
 }
 
-// What's in the rack after these steps, if it started empty.
-pub spec fn rack_after(steps: [Step]) -> [Text] {
-  last = steps.last() else return []
-  last.applied_to(rack_after(steps[..steps.size - 1]))
+// What's in the rack after these steps, if it started with these tools.
+pub spec fn rack_after(start: [Text], steps: [Step]) -> [Text] {
+  last = steps.last() else return start
+  last.applied_to(rack_after(start, steps[..steps.size - 1]))
 }
 
 // The step takes out only tools that are there, and puts in only tools that aren't. Its job then
@@ -74,22 +74,27 @@ pub spec fn Step.works_on(self, rack: [Text], jobs: [Job], places: Int) -> Bool 
     and @applied_to(rack).size <= places
 }
 
-pub spec fn all_work(steps: [Step], jobs: [Job], places: Int) -> Bool {
-  every turn, step in steps { step.works_on(rack_after(steps[..turn]), jobs, places) }
+pub spec fn all_work(steps: [Step], start: [Text], jobs: [Job], places: Int) -> Bool {
+  every turn, step in steps {
+    step.works_on(rack_after(start, steps[..turn]), jobs, places)
+  }
 }
 
 // Every job is done exactly once, with all its tools, in a rack that's never too full.
-pub spec fn is_workable(steps: [Step], jobs: [Job], places: Int) -> Bool {
-  steps.size == jobs.size and steps.all_distinct(step => step.job) and all_work(steps, jobs, places)
+pub spec fn is_workable(steps: [Step], start: [Text], jobs: [Job], places: Int) -> Bool {
+  steps.size == jobs.size
+    and steps.all_distinct(step => step.job)
+    and all_work(steps, start, jobs, places)
 }
 
 // Each step puts in only tools that its own job needs. If it takes any out, it leaves the rack
 // full, so there wouldn't have been room to keep even one of them.
-pub spec fn changes_only_as_needed(steps: [Step], jobs: [Job], places: Int) -> Bool {
+pub spec fn changes_only_as_needed(steps: [Step], start: [Text], jobs: [Job], places: Int) -> Bool {
   every turn, step in steps {
     step.job < jobs.size
       and (every tool in step.load { jobs[step.job].tools.has(tool) })
-      and (step.unload.size == 0 or step.applied_to(rack_after(steps[..turn])).size == places)
+      and (step.unload.size == 0
+        or step.applied_to(rack_after(start, steps[..turn])).size == places)
   }
 }
 

@@ -7,9 +7,9 @@
 
 part proofs/scoring
 
-import ./proofs/forced { cost_from, forced_swaps }
+import ./proofs/forced { cost_from, forced_swaps, is_present_in }
 import ./proofs/rivals { is_in_run, run_size }
-import ./rules { has_no_repeats, is_needed, is_needed_in }
+import ./rules { has_no_repeats, is_needed }
 import ./tool_set { ToolSet }
 import ./workshop { Workshop, has_numbers_of }
 
@@ -63,10 +63,13 @@ pub inline fn Scorer.score_next(
   @run.copy_from(next)
   var most = -1, run_start = previous.run_start
   for first in reverse earliest..done.size {
-    invariant every tool: Int { @run.has(tool) == is_in_run(tool, done[first..], next, shop) }
+    invariant every tool: Int {
+      @run.has(tool) == is_in_run(tool, false, done[first..], next, shop)
+    }
+
     invariant most == -1
-      or run_start < done.size
-        and most == scores[run_start].swaps + run_size(done[run_start..], next, shop)
+      or 0 <= run_start < done.size
+        and most == scores[run_start].swaps + run_size(false, done[run_start..], next, shop)
     invariant previous.run_start <= run_start
     invariant every later in first..done.size { run_cost(later, done, scores, next, shop) <= most }
 
@@ -74,13 +77,18 @@ pub inline fn Scorer.score_next(
     proof count_same(
       range_list(0, next.capacity()),
       tool => @run.has(tool),
-      tool => is_in_run(tool, done[first..], next, shop),
+      tool => is_in_run(tool, false, done[first..], next, shop),
     )
     if total > most { (most, run_start) = (total, first) }
   }
 
   if previous.run_start == -1 {
     total = @run.add_all(shop.held)
+    proof count_same(
+      range_list(0, next.capacity()),
+      tool => @run.has(tool),
+      tool => is_in_run(tool, true, done, next, shop),
+    )
     if total > most { (most, run_start) = (total, -1) }
   }
 
@@ -106,7 +114,7 @@ pub fn scores_of(shop: Workshop, order: [Size]) -> List<Score> {
 
 pub fn swaps_of(shop: Workshop, order: [Size]) -> Int {
   proved require shop.can_order(order)
-  claim result == forced_swaps(order.size, shop.jobs, order, shop.places)
+  claim result == forced_swaps(order.size, shop.start, shop.jobs, order, shop.places)
 
   scores_of(shop, order).last()?.swaps else 0
 }
@@ -123,16 +131,16 @@ pub spec fn is_forced(
   score.swaps <= 0
     or (scores.last() is some(previous) and score.swaps == previous.swaps)
     or (first < done.size == scores.size
-      and score.swaps == scores[first].swaps + run_size(done[first..], next, shop) - shop.places)
+      and score.swaps == run_cost(first, done, scores, next, shop) - shop.places)
 }
 
 pub spec fn Scorer.is_for(self, shop: Workshop) -> Bool { @run.is_for(shop.tools.size) }
 
-// The swaps start from 0, and neither fall nor leap. No run begins after its own turn.
+// The swaps are never below 0, and neither fall nor leap. Each run begins before its own turn.
 pub spec fn are_in_range(scores: [Score], shop: Workshop) -> Bool {
   every turn, score in scores {
-    0 <= score.swaps <= shop.most_swaps(turn)
-      and score.run_start <= turn
+    0 <= score.swaps <= shop.most_swaps(turn + 1)
+      and score.run_start < turn
       and every earlier in 0..turn {
         0 <= score.swaps - scores[earlier].swaps <= shop.most_swaps(turn) - shop.most_swaps(earlier)
       }
@@ -147,7 +155,7 @@ pub spec fn is_next(
   next: ToolSet,
   shop: Workshop,
 ) -> Bool {
-  previous = scores.last() else return score.swaps == 0 and score.run_start == 0
+  previous = scores.last() else Score {}
   most = run_cost(score.run_start, done, scores, next, shop)
   previous.run_start <= score.run_start < done.size
     and score.swaps == max(previous.swaps, most - shop.places)
@@ -157,10 +165,16 @@ pub spec fn is_next(
 }
 
 // The score where a run begins, plus the run's tools.
-spec fn run_cost(first: Int, done: [Size], scores: [Score], next: ToolSet, shop: Workshop) -> Int {
+pub spec fn run_cost(
+  first: Int,
+  done: [Size],
+  scores: [Score],
+  next: ToolSet,
+  shop: Workshop,
+) -> Int {
   if 0 <= first < done.size == scores.size {
-    scores[first].swaps + run_size(done[first..], next, shop)
+    scores[first].swaps + run_size(false, done[first..], next, shop)
   } else {
-    0
+    run_size(true, done, next, shop)
   }
 }

@@ -17,7 +17,7 @@ pub fn better_order(shop: Workshop, to_beat: Int, least: Int, effort: Size, seed
   proved require shop.all_fit() and is_lower_bound(least, shop) and least <= shop.tools.size
   claim if result.order is some(order) {
     is_permutation(order, shop.listed_order())
-      and forced_swaps(shop.needs.size, shop.jobs, order, shop.places) < to_beat
+      and forced_swaps(shop.needs.size, shop.start, shop.jobs, order, shop.places) < to_beat
   }
 
   claim result.lower_bound >= least and is_lower_bound(result.lower_bound, shop)

@@ -13,12 +13,13 @@ import ./timetable { Timetable }
 
 pub fn steps_for(start: [Text], jobs: [Job], order: [Size], places: Size) -> List<Step> {
   proved require every job in order { job < jobs.size and jobs[job].places_needed() <= places }
-  claim follows(result, order) and all_work(result, jobs, places)
-  claim rules.changes_only_as_needed(result, jobs, places)
+  proved require has_no_repeats(start) and start.size <= places
+  claim follows(result, order) and all_work(result, start, jobs, places)
+  claim rules.changes_only_as_needed(result, start, jobs, places)
   claim every step in result { step.unload.size <= jobs[step.job].tools.size }
-  claim swaps_in(result) == forced_swaps(order.size, jobs, order, places)
+  claim swaps_in(result) == forced_swaps(order.size, start, jobs, order, places)
   claim every rival: List<Step> {
-    if follows(rival, order) and all_work(rival, jobs, places) {
+    if follows(rival, order) and all_work(rival, start, jobs, places) {
       swaps_in(result) <= swaps_in(rival)
     }
   }
@@ -29,10 +30,11 @@ pub fn steps_for(start: [Text], jobs: [Job], order: [Size], places: Size) -> Lis
   var steps = List<Step>(), rack = copy start
   for turn in 0..order.size {
     invariant steps.size == turn and every earlier, step in steps { step.job == order[earlier] }
-    invariant rack == rack_after(steps) and has_no_repeats(rack) and rack.size <= places
+    invariant rack == rack_after(start, steps) and has_no_repeats(rack) and rack.size <= places
 
     // This is all that `stays_ahead` needs to know about how the steps were chosen.
-    invariant all_work(steps, jobs, places) and all_keep_soonest(steps, jobs, order, places)
+    invariant all_work(steps, start, jobs, places)
+      and all_keep_soonest(steps, start, jobs, order, places)
 
     step = step_at(turn, rack, jobs, order, places, uses)
     rack = without(rack, step.unload) + step.load
@@ -40,14 +42,15 @@ pub fn steps_for(start: [Text], jobs: [Job], order: [Size], places: Size) -> Lis
   }
 
   // These steps make only the swaps that are forced, and every rival has to make those too.
-  proof stays_ahead(steps, order.size, order.size, [], jobs, order, places)
+  proof stays_ahead(steps, order.size, order.size, [], start, jobs, order, places)
+  proof forced.rival_pays(steps, order.size, start, jobs, order, places)
 
   prove every rival: List<Step> {
-    if follows(rival, order) and all_work(rival, jobs, places) {
+    if follows(rival, order) and all_work(rival, start, jobs, places) {
       swaps_in(steps) <= swaps_in(rival)
     }
   } by {
-    forced.rival_pays(rival, order.size, jobs, order, places)
+    forced.rival_pays(rival, order.size, start, jobs, order, places)
   }
 
   steps

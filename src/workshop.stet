@@ -15,11 +15,16 @@ pub type Workshop {
   pub readonly needs: List<ToolSet>,
   // The tools that are in the rack before the first job.
   pub readonly held: ToolSet,
+  pub readonly start: ProofOnly<List<Text>>,
   pub readonly jobs: ProofOnly<List<Job>>,
 }
   // No tool has two numbers, and no need is made up. That's all that a lower bound relies on.
   claim @needs.size == @jobs.size and has_no_repeats(@tools)
-  claim every tool in @tools { @jobs.any(job => job.tools.has(tool)) }
+  claim every tool in @tools { @start.has(tool) or @jobs.any(job => job.tools.has(tool)) }
+  claim @start.size <= @places
+  claim every number: Int {
+    if @held.has(number) { number < @tools.size and @start.has(@tools[number]) }
+  }
   claim every job, set in @needs {
     every number: Int {
       if set.has(number) {
@@ -30,15 +35,20 @@ pub type Workshop {
   // No need is left out either, so a score is never too low.
   claim every set in @needs { set.is_for(@tools.size) }
   claim every job, set in @needs { has_numbers_of(set, @jobs[job].tools, @tools) }
+  claim @held.is_for(@tools.size) and has_numbers_of(@held, @start, @tools)
   claim @needs.size * @tools.size <= max_bits
 
 pub fn Workshop.new(start: [Text], jobs: [Job], places: Size) -> Workshop {
-  claim result.places == places and result.jobs == jobs and result.tools == all_tools(start, jobs)
+  proved require start.size <= places
+  claim result.places == places and result.start == start and result.jobs == jobs
+  claim result.tools == all_tools(start, jobs)
   claim never panics except [too_large_for_memory]
-  claim before too_large_for_memory() { jobs.size * jobs.sum(job => job.tools.size) > max_bits }
+  claim before too_large_for_memory() {
+    jobs.size * (start.size + jobs.sum(job => job.tools.size)) > max_bits
+  }
 
   tools = all_tools(start, jobs)
-  prove jobs.size * tools.size <= jobs.size * jobs.sum(job => job.tools.size)
+  prove jobs.size * tools.size <= jobs.size * (start.size + jobs.sum(job => job.tools.size))
   if i128(jobs.size) * i128(tools.size) > max_bits { too_large_for_memory() }
   numbers = numbers_of(tools)
   Workshop {
@@ -46,15 +56,27 @@ pub fn Workshop.new(start: [Text], jobs: [Job], places: Size) -> Workshop {
     tools,
     needs: jobs.map(job => numbered(job.tools, numbers)),
     held: numbered(start, numbers),
+    start: proof_only(start),
     jobs: proof_only(jobs),
   }
 }
 
 pub fn all_tools(start: [Text], jobs: [Job]) -> List<Text> {
-  claim result.size <= jobs.sum(job => job.tools.size)
+  claim result.size <= start.size + jobs.sum(job => job.tools.size) and has_no_repeats(result)
+  claim every tool: Text {
+    result.has(tool) == (start.has(tool) or jobs.any(job => job.tools.has(tool)))
+  }
 
   var tools = Set<Text>()
-  for job in jobs { tools.extend(job.tools) }
+  for at, job in jobs {
+    invariant tools.size <= jobs[..at].sum(done => done.tools.size)
+    invariant every tool: Text {
+      tools.has(tool) == jobs[..at].any(done => done.tools.has(tool))
+    }
+
+    tools.extend(job.tools)
+  }
+
   tools.extend(start)
   tools.keys()
 }
@@ -110,7 +132,7 @@ pub spec fn Workshop.can_order(self, jobs: [Size]) -> Bool {
 
 // A bound on the swaps of this many turns, which is only meant to rule out overflow.
 pub spec fn Workshop.most_swaps(self, turns: Int) -> Int {
-  claim if 0 <= turns <= @needs.size { 0 <= result <= 2 * max_bits }
+  claim if 0 <= turns <= @needs.size + 1 { 0 <= result <= 2 * max_bits }
 
   turns * (@tools.size + 64)
 }

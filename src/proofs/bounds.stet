@@ -1,7 +1,7 @@
 part of bounds
 
 spec fn pair_size(job: Size, next: Size, shop: Workshop) -> Int {
-  if next < shop.needs.size { run_size([job], shop.needs[next], shop) } else { 0 }
+  if next < shop.needs.size { run_size(false, [job], shop.needs[next], shop) } else { 0 }
 }
 
 // Getting to the job at this position from any of the others takes at least `cost` swaps.
@@ -37,4 +37,13 @@ proof fn neighbors_force_swaps(rival: [Step], jobs: [Size], costs: [Int], shop: 
       shop,
     )
   }
+}
+
+// By the time that it does a job, the rival has paid what that job would have cost as the first.
+proof fn start_forces_swaps(rival: [Step], job: Size, shop: Workshop) {
+  require rivals.works(rival, shop), job < shop.needs.size
+  claim swaps_by(job, rival) >= run_size(true, [], shop.needs[job], shop) - shop.places
+
+  rivals.does_every_job(rival, job, shop)
+  rivals.run_size_forces_swaps(rival, [], [job], shop.needs[job], -1, turn_of(job, rival), shop)
 }

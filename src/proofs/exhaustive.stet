@@ -94,7 +94,7 @@ proof fn rival_pays(
   last: Int,
   shop: Workshop,
 ) {
-  require works(rival, shop), shop.has_jobs(done), shop.has_jobs(later), last < rival.size
+  require works(rival, shop), shop.has_jobs(done), shop.has_jobs(later), -1 <= last < rival.size
   require begins_with(rival, done, scores, later),
     scoring.is_forced(score, done, scores, next, shop)
   require every job in done + later { turn_of(job, rival) <= last }
@@ -106,7 +106,9 @@ proof fn rival_pays(
 
   spec first = score.run_start
 
-  if first < done.size {
+  if first < 0 {
+    rivals.run_size_forces_swaps(rival, done, later, next, -1, last, shop)
+  } else if first < done.size {
     rivals.run_size_forces_swaps(
       rival,
       done[first..],

@@ -1,13 +1,14 @@
 // Facts about a rival, which is any workable list of steps, in any order. A lower bound is proved
 // by showing that every rival makes that many swaps.
 
-import ../rules { Job, Step, has_no_repeats, is_needed, is_needed_in, is_workable, swaps_in }
+import ../rules { Job, Step, has_no_repeats, is_workable, swaps_in }
 import ../tool_set { ToolSet }
 import ../workshop { Workshop }
+import ./forced
 import ./runs
 
 pub spec fn works(rival: [Step], shop: Workshop) -> Bool {
-  is_workable(rival, shop.jobs, shop.places)
+  is_workable(rival, shop.start, shop.jobs, shop.places)
 }
 
 pub spec fn is_lower_bound(bound: Int, shop: Workshop) -> Bool {
@@ -30,7 +31,7 @@ pub spec fn swaps_by(job: Size, rival: [Step]) -> Int { swaps_through(turn_of(jo
 pub spec fn swaps_through(turn: Int, rival: [Step]) -> Int {
   claim 0 <= result <= swaps_in(rival)
 
-  if 0 <= turn < rival.size { swaps_in(rival[..turn + 1]) } else { swaps_in(rival) }
+  if -1 <= turn < rival.size { swaps_in(rival[..turn + 1]) } else { swaps_in(rival) }
 }
 
 // The position of the job that the rival does first, out of these.
@@ -44,13 +45,20 @@ pub spec fn earliest(jobs: [Size], rival: [Step]) -> Int {
   if turn_of(jobs[before], rival) <= turn_of(jobs[last], rival) { before } else { last }
 }
 
-// How many tools it takes to do some jobs, and then to use the tools in `next`.
-pub spec fn run_size(run: [Size], next: ToolSet, shop: Workshop) -> Int {
-  range_list(0, next.capacity()).count(tool => is_in_run(tool, run, next, shop))
+// How many tools it takes to do some jobs, and then to use the tools in `next`. A run that goes
+// back to the start has the starting tools too.
+pub spec fn run_size(from_start: Bool, run: [Size], next: ToolSet, shop: Workshop) -> Int {
+  range_list(0, next.capacity()).count(tool => is_in_run(tool, from_start, run, next, shop))
 }
 
-pub spec fn is_in_run(tool: Int, run: [Size], next: ToolSet, shop: Workshop) -> Bool {
-  next.has(tool) or is_needed_by(tool, run, shop)
+pub spec fn is_in_run(
+  tool: Int,
+  from_start: Bool,
+  run: [Size],
+  next: ToolSet,
+  shop: Workshop,
+) -> Bool {
+  next.has(tool) or is_needed_by(tool, run, shop) or from_start and shop.held.has(tool)
 }
 
 pub spec fn is_needed_by(tool: Int, jobs: [Size], shop: Workshop) -> Bool {
@@ -65,21 +73,24 @@ pub proof fn does_every_job(rival: [Step], job: Size, shop: Workshop) {
 }
 
 pub proof fn swaps_only_grow(rival: [Step], first: Int, last: Int) {
-  require 0 <= first <= last
+  require -1 <= first <= last
   claim swaps_through(first, rival) <= swaps_through(last, rival)
 }
 
-pub proof fn all_tools_force_swaps(rival: [Step], tools: [Text], jobs: [Job], places: Int) {
-  require is_workable(rival, jobs, places), places >= 0, has_no_repeats(tools)
-  require every tool in tools { jobs.any(job => job.tools.has(tool)) }
+pub proof fn all_tools_force_swaps(
+  rival: [Step],
+  tools: [Text],
+  start: [Text],
+  jobs: [Job],
+  places: Int,
+) {
+  require is_workable(rival, start, jobs, places), start.size <= places, has_no_repeats(tools)
+  require every tool in tools { start.has(tool) or jobs.any(job => job.tools.has(tool)) }
   claim swaps_in(rival) >= tools.size - places
 
   spec order = rival.map(step => step.job)
   pigeonhole_in_range(rival, step => step.job, 0, rival.size)
-
-  if rival.size > 0 {
-    runs.run_forces_swaps(rival, tools, 0, rival.size - 1, jobs, order, places)
-  }
+  runs.run_forces_swaps(rival, tools, -1, rival.size - 1, start, jobs, order, places)
 }
 
 // The rival does the jobs in `run`, and those in `later`, between two turns. The tools in `next`
@@ -96,7 +107,7 @@ pub proof fn run_size_forces_swaps(
   require works(rival, shop),
     shop.has_jobs(run),
     shop.has_jobs(later),
-    0 <= first <= last < rival.size
+    -1 <= first <= last < rival.size
   require every job in run { first <= turn_of(job, rival) <= last }
   require every job in later { first <= turn_of(job, rival) <= last }
   require every tool: Int {
@@ -104,13 +115,14 @@ pub proof fn run_size_forces_swaps(
   }
 
   claim swaps_through(last, rival)
-    >= swaps_through(first, rival) + run_size(run, next, shop) - shop.places
+    >= swaps_through(first, rival) + run_size(first < 0, run, next, shop) - shop.places
 
   spec order = rival.map(step => step.job)
-  spec numbers = range_list(0, next.capacity()).filter(tool => is_in_run(tool, run, next, shop))
+  spec numbers =
+    range_list(0, next.capacity()).filter(tool => is_in_run(tool, first < 0, run, next, shop))
   prove every tool in numbers {
     0 <= tool < shop.tools.size
-      and is_needed_in(shop.tools[tool], first, last + 1, shop.jobs, order)
+      and forced.is_present_in(shop.tools[tool], first, last + 1, shop.start, shop.jobs, order)
   } by {
     if (run + later).first_where(job => shop.needs[job].has(tool)) is some(job) {
       does_every_job(rival, job, shop)
@@ -123,6 +135,7 @@ pub proof fn run_size_forces_swaps(
     numbers.map(tool => shop.tools[tool]),
     first,
     last,
+    shop.start,
     shop.jobs,
     order,
     shop.places,

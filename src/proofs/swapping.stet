@@ -34,20 +34,26 @@ spec fn keeps_soonest(
     }
 }
 
-spec fn all_keep_soonest(steps: [Step], jobs: [Job], order: [Size], places: Int) -> Bool {
+spec fn all_keep_soonest(
+  steps: [Step],
+  start: [Text],
+  jobs: [Job],
+  order: [Size],
+  places: Int,
+) -> Bool {
   every turn, step in steps {
-    keeps_soonest(step, rack_after(steps[..turn]), turn, jobs, order, places)
+    keeps_soonest(step, rack_after(start, steps[..turn]), turn, jobs, order, places)
   }
 }
 
-proof fn rack_has_no_repeats(steps: [Step], done: Int, jobs: [Job], places: Int) {
-  require all_work(steps, jobs, places), 0 <= done <= steps.size
+proof fn rack_has_no_repeats(steps: [Step], done: Int, start: [Text], jobs: [Job], places: Int) {
+  require all_work(steps, start, jobs, places), has_no_repeats(start), 0 <= done <= steps.size
   decreases done
-  claim has_no_repeats(rack_after(steps[..done]))
+  claim has_no_repeats(rack_after(start, steps[..done]))
 
   if done > 0 {
-    rack_has_no_repeats(steps, done - 1, jobs, places)
-    runs.one_turn(steps, done - 1)
+    rack_has_no_repeats(steps, done - 1, start, jobs, places)
+    runs.one_turn(start, steps, done - 1)
   }
 }
 
@@ -59,48 +65,49 @@ proof fn stays_ahead(
   done: Int,
   end: Int,
   lacking: [Text],
+  start: [Text],
   jobs: [Job],
   order: [Size],
   places: Int,
 ) {
   require follows(steps, order),
-    all_work(steps, jobs, places),
-    all_keep_soonest(steps, jobs, order, places)
-  require 0 <= done <= end <= order.size, places >= 0, has_no_repeats(lacking)
+    all_work(steps, start, jobs, places),
+    all_keep_soonest(steps, start, jobs, order, places)
+  require 0 <= done <= end <= order.size, has_no_repeats(lacking)
+  require has_no_repeats(start), start.size <= places
   require every tool in lacking {
-    not rack_after(steps[..done]).has(tool) and is_needed_in(tool, done, end, jobs, order)
+    not rack_after(start, steps[..done]).has(tool) and is_needed_in(tool, done, end, jobs, order)
   }
 
   decreases done
-  claim swaps_in(steps[..done]) <= forced_swaps(done, jobs, order, places)
-  claim swaps_in(steps[..done]) + rack_after(steps[..done]).size + lacking.size - places
-    <= forced_swaps(end, jobs, order, places)
+  claim swaps_in(steps[..done]) <= forced_swaps(done, start, jobs, order, places)
+  claim swaps_in(steps[..done]) + rack_after(start, steps[..done]).size + lacking.size - places
+    <= forced_swaps(end, start, jobs, order, places)
 
-  if end >= 2 { forced.last_run_is_costliest(end, jobs, order, places) }
+  if end >= 1 {
+    forced.last_run_is_costliest(end, start, jobs, order, places)
+  }
+
   if done == 0 {
-    if end == 1 {
-      runs.run_forces_swaps(steps, lacking, 0, 0, jobs, order, places)
-    }
-
-    forced.are_among_tools_in(lacking, 0, end, jobs, order)
+    forced.are_among_tools_in(start + lacking, -1, end, start, jobs, order)
   } else {
     spec turn = done - 1
     spec step = steps[turn]
-    spec rack = rack_after(steps[..turn])
+    spec rack = rack_after(start, steps[..turn])
     prove step.works_on(rack, jobs, places) and keeps_soonest(step, rack, turn, jobs, order, places)
-    rack_has_no_repeats(steps, turn, jobs, places)
+    rack_has_no_repeats(steps, turn, start, jobs, places)
     applying(step, rack)
-    runs.one_turn(steps, turn)
-    stays_ahead(steps, turn, done, step.load, jobs, order, places)
-    if done >= 2 { forced.last_run_is_costliest(done, jobs, order, places) }
+    runs.one_turn(start, steps, turn)
+    stays_ahead(steps, turn, done, step.load, start, jobs, order, places)
+    forced.last_run_is_costliest(done, start, jobs, order, places)
     if lacking.any(tool => step.unload.has(tool)) {
       // The step took out one of them, so all that it kept is needed by then too. A run that begins
       // here has to get all those tools through the rack.
       prove every tool in step.applied_to(rack) { is_needed_in(tool, turn, end, jobs, order) }
-      forced.are_among_tools_in(step.applied_to(rack) + lacking, turn, end, jobs, order)
+      forced.are_among_tools_in(step.applied_to(rack) + lacking, turn, end, start, jobs, order)
     } else {
       // They were lacking before the step too, along with the tools that it loaded.
-      stays_ahead(steps, turn, end, step.load + lacking, jobs, order, places)
+      stays_ahead(steps, turn, end, step.load + lacking, start, jobs, order, places)
     }
   }
 }
