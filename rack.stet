@@ -142,14 +142,14 @@ pub fn plan_from(start: Rack, jobs: [Job], places: Size, options: Options = Opti
   held = pinning.unpinned_tools(start, pins)
 
   // With no pins, don't spend time and memory on a copy of the jobs.
-  var found = if pins.is_empty() {
+  found = if pins.is_empty() {
     plan_swaps(held, jobs, places, options)
   } else {
     plan_swaps(held, pinning.unpinned_jobs(jobs, pins), places - pins.size, options)
   }
 
-  found.final_rack = placing.assign_places(edit found.steps, start, jobs)
-  found
+  (steps, final_rack) = placing.assign_places(take found.steps, start, jobs, places)
+  Plan { steps, swaps: found.swaps, lower_bound: found.lower_bound, final_rack }
 }
 
 // Orders the jobs and plans their swaps, but gives no places.

@@ -1,37 +1,98 @@
 // Gives each tool its place, once it's settled which tools each step takes out and puts in.
 
-import ./rules { Job, Placed, Rack, Step }
+import ./proofs/runs
+import ./rules { Job, Placed, Rack, Step, all_placed, are_left_by, has_no_repeats, rack_after }
 
 // What each place holds, and where each tool is. Empty places take no memory, however many there
 // are.
 type Layout { tools: Map<Int, Text>, places: Map<Text, Size> }
+  claim @tools.size == @places.size
+  claim every place, tool in @tools { @places.get(tool) is some(found) and found == place }
+  claim every tool, place in @places { @tools.get(place) == tool }
 
-// Fills in the steps' places, and returns the rack as the last step leaves it.
-pub fn assign_places(edit steps: [Step], start: Rack, jobs: [Job]) -> Rack {
-  var layout = Layout.new(start)
-  for edit step in steps {
-    step.unload_places = layout.take_out(step.unload)
-    step.load_places = layout.put_in(step.load)
-    step.job_tools = layout.find(Set.of(jobs[step.job].tools).keys())
+// Returns the steps with their places filled in, and the rack as the last one leaves it.
+pub fn assign_places(
+  take steps: List<Step>,
+  start: Rack,
+  jobs: [Job],
+  places: Size,
+) -> (List<Step>, Rack) {
+  proved require start.is_possible(places) and rules.all_work(steps, start.held(), jobs, places)
+  claim rules.have_same_changes(result.0, old steps)
+  claim all_placed(result.0, start, jobs, places) and are_left_by(result.1.tools, start, result.0)
+  claim result.1.pinned == start.pinned
+  claim every place, _ in result.1.tools { 0 <= place < places }
+  claim has_no_repeats(result.1.held())
+  claim never panics
+
+  spec planned = steps
+  var layout = Layout.new(start, places), placed = List<Step>()
+  for turn, step in take steps {
+    invariant rules.have_same_changes(placed, planned[..turn])
+    invariant layout.holds(rack_after(start.held(), planned[..turn]), places)
+    invariant all_placed(placed, start, jobs, places) and are_left_by(layout.tools, start, placed)
+
+    proof runs.one_turn(start.held(), planned, turn)
+    spec rack = rack_after(start.held(), planned[..turn])
+    prove step.works_on(rack, jobs, places)
+    next = layout.follow(step, jobs, proof_only(Before { start, steps: placed, rack, places }))
+    placed.push(next)
   }
 
-  Rack { tools: in_place_order(layout.tools), pinned: start.pinned }
+  (placed, Rack { tools: in_place_order(layout.tools), pinned: start.pinned })
+}
+
+spec data Before { start: Rack, steps: List<Step>, rack: List<Text>, places: Size }
+
+fn Layout.follow(edit self, take step: Step, jobs: [Job], before: ProofOnly<Before>) -> Step {
+  proved require @holds(before.rack, before.places)
+    and step.works_on(before.rack, jobs, before.places)
+  proved require are_left_by(@tools, before.start, before.steps)
+  claim result.job == (old step).job
+    and result.unload == (old step).unload
+    and result.load == (old step).load
+  claim @holds(result.applied_to(before.rack), before.places)
+  claim result.moves_rightly(before.start, before.steps, before.places)
+  claim are_left_by(@tools, before.start, before.steps + [result])
+  claim result.locates_tools(before.start, before.steps + [result], jobs)
+  claim never panics
+
+  unload_places = @take_out(step.unload)
+  load_places = @put_in(step.load)
+  proof pigeonhole(@places.keys(), tool => tool, step.applied_to(before.rack))
+  job_tools =
+    rules.different_tools(jobs[step.job]).map(tool => Placed { tool, place: @places[tool] })
+  Step { ..step, unload_places, load_places, job_tools }
 }
 
 pub fn in_place_order(tools: Map<Int, Text>) -> Map<Int, Text> {
+  claim result == tools
+  claim never panics
+
   Map.of(tools.keys().sorted(), place => (place, tools[place]))
 }
 
-fn Layout.new(start: Rack) -> Layout {
-  var places = Map<Text, Size>()
-  for place, tool in start.tools { places[tool] = place }
-  Layout { tools: start.tools, places }
+fn Layout.new(start: Rack, size: Size) -> Layout {
+  proved require start.is_possible(size)
+  claim identical(result.tools, start.tools) and result.holds(start.held(), size)
+  claim never panics
+
+  Layout {
+    tools: start.tools,
+    places: Map.of(start.tools.entry_list(), entry => (entry.value, Size(entry.key))),
+  }
 }
 
 // Returns the places that the tools were in.
 fn Layout.take_out(edit self, tools: [Text]) -> List<Size> {
+  proved require has_no_repeats(tools) and every tool in tools { @places.has(tool) }
+  claim @has_emptied(old self, tools, result)
+  claim never panics
+
   var emptied = List<Size>()
-  for tool in tools {
+  for at, tool in tools {
+    invariant @has_emptied(old self, tools[..at], emptied)
+
     place = @places[tool]
     emptied.push(place)
     @tools.swap_remove(place)
@@ -43,9 +104,16 @@ fn Layout.take_out(edit self, tools: [Text]) -> List<Size> {
 
 // Puts each tool in the lowest empty place, and returns those places.
 fn Layout.put_in(edit self, tools: [Text]) -> List<Size> {
+  proved require has_no_repeats(tools) and every tool in tools { not @places.has(tool) }
+  claim @has_filled(old self, tools, result)
+  claim never panics
+
   var filled = List<Size>(), place: Size = 0
-  for tool in tools {
-    while @tools.has(place) { place += 1 }
+  for at, tool in tools {
+    invariant @has_filled(old self, tools[..at], filled)
+    invariant every lower in 0..place { @tools.has(lower) }
+
+    place = lowest_empty(@tools, place)
     filled.push(place)
     @tools[place] = tool
     @places[tool] = place
@@ -54,6 +122,57 @@ fn Layout.put_in(edit self, tools: [Text]) -> List<Size> {
   filled
 }
 
-fn Layout.find(self, tools: [Text]) -> List<Placed> {
-  tools.map(tool => Placed { tool, place: @places[tool] })
+// The places below `from` are known to be full.
+fn lowest_empty(tools: Map<Int, Text>, from: Size) -> Size {
+  proved require every lower in 0..from { tools.has(lower) }
+  claim result <= tools.size and not tools.has(result)
+  claim every lower in 0..result { tools.has(lower) }
+  claim never panics
+  claim terminates
+
+  var place = from
+  proof pigeonhole(range_list(0, place), lower => lower, tools.keys())
+  while tools.has(place) {
+    decreases tools.size - place
+    invariant place <= tools.size and every lower in 0..place { tools.has(lower) }
+
+    proof pigeonhole(range_list(0, place + 1), lower => lower, tools.keys())
+    place += 1
+  }
+
+  place
+}
+
+// It has just these tools, in places that exist.
+spec fn Layout.holds(self, rack: [Text], size: Int) -> Bool {
+  (every tool in rack { @places.has(tool) })
+    and every tool, place in @places { rack.has(tool) and place < size }
+}
+
+spec fn Layout.has_emptied(self, was: Layout, tools: [Text], emptied: [Size]) -> Bool {
+  emptied.size == tools.size
+    and (every at, place in emptied { was.tools.get(place) == tools[at] })
+    and (every place: Size {
+      @tools.get(place) == if emptied.has(place) { none } else { was.tools.get(place) }
+    })
+    and every tool: Text {
+      @places.get(tool) == if tools.has(tool) { none } else { was.places.get(tool) }
+    }
+}
+
+spec fn Layout.has_filled(self, was: Layout, tools: [Text], filled: [Size]) -> Bool {
+  filled.size == tools.size
+    and has_no_repeats(filled)
+    and (every at, place in filled {
+      place < @tools.size
+        and not was.tools.has(place)
+        and @tools.get(place) == tools[at]
+        and every lower in 0..place {
+          was.tools.has(lower) or any earlier in 0..at { filled[earlier] == lower }
+        }
+    })
+    and (every place: Size {
+      filled.has(place) or @tools.get(place) == was.tools.get(place)
+    })
+    and every tool: Text { tools.has(tool) or @places.get(tool) == was.places.get(tool) }
 }

@@ -15,6 +15,20 @@ pub fn Job.tool_count(self) -> Size {
   tools.size
 }
 
+// Each of the job's tools once, in the order that it lists them.
+pub fn different_tools(job: Job) -> List<Text> {
+  claim result == without_repeats(job.tools)
+
+  var seen = Set<Text>()
+  for at, tool in job.tools {
+    invariant seen.keys() == without_repeats(job.tools[..at])
+
+    seen.add(tool)
+  }
+
+  seen.into_list()
+}
+
 // The claims count a job's tools this way, so that they don't take `tool_count` on trust.
 pub spec fn Job.places_needed(self) -> Int { without_repeats(@tools).size }
 
@@ -116,3 +130,66 @@ pub spec fn is_as_listed(steps: [Step]) -> Bool {
 }
 
 pub spec fn swaps_in(steps: [Step]) -> Int { steps.sum(step => step.unload.size) }
+
+pub spec fn Rack.held(self) -> [Text] { @tools.entry_list().map(entry => entry.value) }
+
+pub spec fn Rack.is_possible(self, places: Int) -> Bool {
+  (every place, _ in @tools { 0 <= place < places })
+    and has_no_repeats(@held())
+    and every tool in @pinned { @held().has(tool) }
+}
+
+// What a place holds after these steps, for someone who goes by the places that they give.
+pub spec fn tool_at(place: Size, start: Rack, steps: [Step]) -> Text? {
+  last = steps.last() else return start.tools.get(place)
+  if last.load_places.find(place) is some(at) { return last.load.get(at) }
+  if last.unload_places.has(place) { return none }
+  tool_at(place, start, steps[..steps.size - 1])
+}
+
+// The step takes each tool from the place where it is, and then puts each new one in the lowest
+// empty place, which exists.
+pub spec fn Step.moves_rightly(self, start: Rack, earlier: [Step], places: Int) -> Bool {
+  @unload_places.size == @unload.size
+    and @load_places.size == @load.size
+    and (every at, place in @unload_places { tool_at(place, start, earlier) == @unload[at] })
+    and every at, place in @load_places {
+      place < places
+        and @finds_empty(place, at, start, earlier)
+        and every lower in 0..place { not @finds_empty(lower, at, start, earlier) }
+    }
+}
+
+// Whether the place is empty once the step has taken its tools out, and put this many in.
+pub spec fn Step.finds_empty(self, place: Size, loaded: Int, start: Rack, earlier: [Step]) -> Bool {
+  (tool_at(place, start, earlier) is none or @unload_places.has(place))
+    and not any at, filled in @load_places { at < loaded and filled == place }
+}
+
+// The step gives each of its job's tools once, with the place where it is after the steps so far.
+pub spec fn Step.locates_tools(self, start: Rack, so_far: [Step], jobs: [Job]) -> Bool {
+  @job < jobs.size
+    and @job_tools.map(placed => placed.tool) == without_repeats(jobs[@job].tools)
+    and every placed in @job_tools { tool_at(placed.place, start, so_far) == placed.tool }
+}
+
+pub spec fn all_placed(steps: [Step], start: Rack, jobs: [Job], places: Int) -> Bool {
+  every turn, step in steps {
+    step.moves_rightly(start, steps[..turn], places)
+      and step.locates_tools(start, steps[..turn + 1], jobs)
+  }
+}
+
+// The places hold just what the steps leave in them.
+pub spec fn are_left_by(tools: Map<Int, Text>, start: Rack, steps: [Step]) -> Bool {
+  every place: Size { tools.get(place) == tool_at(place, start, steps) }
+}
+
+// The two lists differ at most in their places.
+pub spec fn have_same_changes(steps: [Step], others: [Step]) -> Bool {
+  steps.size == others.size and every turn, step in steps {
+    step.job == others[turn].job
+      and step.unload == others[turn].unload
+      and step.load == others[turn].load
+  }
+}
