@@ -10,6 +10,8 @@ import ./src/checking
 import ./src/pinning
 import ./src/placing
 import ./src/proofs/forced
+import ./src/proofs/pins
+import ./src/proofs/runs
 import ./src/rules
 import ./src/search
 import ./src/swapping
@@ -113,6 +115,16 @@ pub fn plan(jobs: [Job], places: Size, options: Options = Options {}) -> Plan fa
   // With no effort, the jobs stay as they're listed. With any effort, the search comes to an end.
   claim if succeeds and options.effort == 0 { rules.is_as_listed(result.steps) }
 
+  // The places, and the final rack, are those of a rack that starts empty.
+  claim if succeeds { rules.all_placed(result.steps, Rack {}, jobs, places) }
+  claim if succeeds {
+    rules.are_left_by(result.final_rack.tools, Rack {}, result.steps)
+  }
+
+  claim if succeeds {
+    result.final_rack.pinned == [] and result.final_rack.is_possible(places)
+  }
+
   claim terminates
 
   // It can only panic for want of memory, and only does so on purpose if no memory would do.
@@ -134,22 +146,129 @@ pub fn plan(jobs: [Job], places: Size, options: Options = Options {}) -> Plan fa
 // The same, for a rack that starts as given, such as an earlier plan's `final_rack`.
 pub fn plan_from(start: Rack, jobs: [Job], places: Size, options: Options = Options {}) -> Plan
     fails ImpossibleRack | NoRoom {
-  checking.check_rack(start, places)
-  misfits = checking.misfits(start, jobs, places)
-  if not misfits.is_empty() { fail NoRoom { places, jobs: misfits } }
+  // A rack is refused just when it can't be, whatever the jobs are, and the fault is a true one.
+  claim (fails ImpossibleRack) == not start.is_possible(places)
+  claim if fails ImpossibleRack(problem) { problem.is_true_of(start, places) }
 
-  pins = Set.of(start.pinned)
-  held = pinning.unpinned_tools(start, pins)
-
-  // With no pins, don't spend time and memory on a copy of the jobs.
-  found = if pins.is_empty() {
-    plan_swaps(held, jobs, places, options)
-  } else {
-    plan_swaps(held, pinning.unpinned_jobs(jobs, pins), places - pins.size, options)
+  // Otherwise the jobs are refused just when one doesn't fit beside the pins, and those are named.
+  claim succeeds == (start.is_possible(places) and jobs.all(job => job.fits(start.pinned, places)))
+  claim if fails NoRoom(problem) {
+    problem.places == places and checking.names_misfits(problem.jobs, start.pinned, jobs, places)
   }
 
+  // Jobs that somebody could do from this rack are never refused.
+  claim every rival: List<Step> {
+    if start.is_possible(places) and rules.is_allowed(rival, start, jobs, places) { succeeds }
+  }
+
+  // Every job is done once and finds all its tools, the rack is never too full, and no pinned tool
+  // is taken out. A tool is only loaded for a job that needs it, and only unloaded to make room.
+  claim if succeeds { rules.is_allowed(result.steps, start, jobs, places) }
+  claim if succeeds {
+    rules.changes_only_as_needed(result.steps, start.held(), jobs, places)
+  }
+
+  // Every tool is where the steps say, and each new one goes in the lowest empty place.
+  claim if succeeds { rules.all_placed(result.steps, start, jobs, places) }
+
+  // A pinned tool never leaves its place.
+  claim every place: Size {
+    if succeeds and start.tools.get(place) is some(tool) and start.pinned.has(tool) {
+      every done in 0..=result.steps.size {
+        rules.tool_at(place, start, result.steps[..done]) == tool
+      }
+    }
+  }
+
+  // The final rack is the one that the steps leave, with the same pins, and the next call takes it.
+  claim if succeeds {
+    rules.are_left_by(result.final_rack.tools, start, result.steps)
+  }
+
+  claim if succeeds {
+    result.final_rack.pinned == start.pinned and result.final_rack.is_possible(places)
+  }
+
+  // Nobody who starts from this rack, and leaves its pins in, does better than the plan says.
+  claim if succeeds { result.swaps == rules.swaps_in(result.steps) }
+  claim if succeeds { 0 <= result.lower_bound <= result.swaps }
+  claim every rival: List<Step> {
+    if succeeds and rules.is_allowed(rival, start, jobs, places) { result.stands_up_to(rival) }
+  }
+
+  claim if succeeds and options.effort == 0 { rules.is_as_listed(result.steps) }
+  claim terminates
+  claim never panics except [workshop.too_large_for_memory]
+  claim before workshop.too_large_for_memory() {
+    jobs.size * (start.tools.size + jobs.sum(job => job.tools.size)) > 1 << 60
+  }
+
+  checking.check_rack(start, places)
+  misfits = checking.misfits(start, jobs, places)
+  if not misfits.is_empty() {
+    prove every rival: List<Step> { not rules.is_allowed(rival, start, jobs, places) } by {
+      if rules.is_allowed(rival, start, jobs, places) {
+        pins.every_job_fits(rival, misfits[0].job, start, jobs, places)
+      }
+    }
+
+    fail NoRoom { places, jobs: misfits }
+  }
+
+  found = plan_around_pins(start, jobs, places, options)
+  spec planned = found
   (steps, final_rack) = placing.assign_places(take found.steps, start, jobs, places)
+  proof runs.places_change_nothing(steps, planned.steps, start.held(), jobs, places)
+  prove rules.keeps_pins(steps, start.pinned)
+  proof pins.all_stay_in_place(steps, final_rack, start, jobs, places)
   Plan { steps, swaps: found.swaps, lower_bound: found.lower_bound, final_rack }
+}
+
+// Plans the swaps in the places that aren't pinned.
+fn plan_around_pins(start: Rack, jobs: [Job], places: Size, options: Options) -> Plan {
+  proved require start.is_possible(places) and every job in jobs { job.fits(start.pinned, places) }
+  claim rules.is_allowed(result.steps, start, jobs, places)
+  claim rules.changes_only_as_needed(result.steps, start.held(), jobs, places)
+  claim result.swaps == rules.swaps_in(result.steps) and 0 <= result.lower_bound <= result.swaps
+  claim every rival: List<Step> {
+    if rules.is_allowed(rival, start, jobs, places) { result.stands_up_to(rival) }
+  }
+
+  claim if options.effort == 0 { rules.is_as_listed(result.steps) }
+  claim never panics except [workshop.too_large_for_memory]
+  claim before workshop.too_large_for_memory() {
+    jobs.size * (start.tools.size + jobs.sum(job => job.tools.size)) > 1 << 60
+  }
+
+  pinned = rules.different_tools(start.pinned)
+  held = pinning.unpinned_tools(start)
+  proof pigeonhole_in_range(start.tools.keys(), place => place, 0, places)
+  free: Size = places - pinned.size
+
+  // With no pins, don't spend time and memory on a copy of the jobs.
+  copied: List<Job> = if pinned.is_empty() { [] } else { pinning.unpinned_jobs(jobs, start.pinned) }
+  rest = if pinned.is_empty() { jobs } else { copied[..] }
+  spec problem = pins.Rest { start: held, jobs: rest, places: free }
+  prove every index, job in jobs {
+    pins.are_unpinned(rest[index].tools, job.tools, start.pinned)
+  }
+
+  prove problem.is_of(start, jobs, places)
+  prove every index, job in rest { job.places_needed() <= free } by {
+    pins.fits_in_rest(job.tools, jobs[index], start.pinned)
+  }
+
+  prove rest.size * (held.size + rest.sum(job => job.tools.size))
+    <= jobs.size * (start.tools.size + jobs.sum(job => job.tools.size))
+  found = plan_swaps(held, rest, free, options)
+  proof pins.works_in_whole(found.steps, problem, start, jobs, places)
+  prove every rival: List<Step> {
+    if rules.is_allowed(rival, start, jobs, places) { found.stands_up_to(rival) }
+  } by {
+    pins.works_in_rest(rival, problem, start, jobs, places)
+  }
+
+  found
 }
 
 // Orders the jobs and plans their swaps, but gives no places.

@@ -1,6 +1,6 @@
 // Refuses a starting rack that can't be, and jobs that don't fit in it.
 
-import ./rules { Job, Rack }
+import ./rules { Job, Rack, without_repeats }
 
 pub type RackFault = no_such_place | in_two_places | pinned_but_absent
 
@@ -34,8 +34,15 @@ pub NoRoom is Shown {
 }
 
 pub fn check_rack(start: Rack, places: Size) fails ImpossibleRack {
+  claim succeeds == start.is_possible(places)
+  claim if fails ImpossibleRack(problem) { problem.is_true_of(start, places) }
+
   var seen = Set<Text>()
   for place, tool in start.tools {
+    invariant every met in seen {
+      any earlier, same in start.tools { same == met and not _rest.has(earlier) }
+    }
+
     if not (0 <= place < places) { fail ImpossibleRack { fault: :no_such_place, tool } }
     if not seen.add(tool) { fail ImpossibleRack { fault: :in_two_places, tool } }
   }
@@ -46,18 +53,58 @@ pub fn check_rack(start: Rack, places: Size) fails ImpossibleRack {
 }
 
 pub fn misfits(start: Rack, jobs: [Job], places: Size) -> List<Misfit> {
+  claim names_misfits(result, start.pinned, jobs, places)
+  claim never panics
+
   pins = Set.of(start.pinned)
+  proof rules.set_counts_each_once(pins, start.pinned)
   var found = List<Misfit>()
   for index, job in jobs {
+    invariant names_misfits(found, start.pinned, jobs[..index], places)
+
     // Most jobs would fit even if they listed no tool twice and used no pin.
     if job.tools.size + pins.size <= places { continue }
 
     tool_count = job.tool_count()
-    unused_pins = pins.size - Set.of(job.tools.filter(tool => pins.has(tool))).size
+    used = rules.different_tools(job.tools.filter(tool => pins.has(tool)))
+    proof {
+      spec also_used = without_repeats(start.pinned).filter(pin => job.tools.has(pin))
+      pigeonhole(used, tool => tool, also_used)
+      pigeonhole(also_used, tool => tool, used)
+    }
+
+    unused_pins = pins.size - used.size
+    prove unused_pins == job.unused_pins(start.pinned)
     if tool_count + unused_pins > places {
       found.push(Misfit { job: index, name: job.name, tool_count, unused_pins })
     }
   }
 
   found
+}
+
+pub spec fn ImpossibleRack.is_true_of(self, start: Rack, places: Int) -> Bool {
+  match @fault {
+    :no_such_place => any place, tool in start.tools { tool == @tool and not (0 <= place < places) }
+    :in_two_places => any place, tool in start.tools {
+      tool == @tool and any other, same in start.tools { same == tool and other != place }
+    }
+    :pinned_but_absent => start.pinned.has(@tool) and not start.held().has(@tool)
+  }
+}
+
+// The list has each job that doesn't fit, with its name, its number of tools and the number of pins
+// that it doesn't use, and no others. Each is there once, and they're in the caller's order.
+pub spec fn names_misfits(named: [Misfit], pinned: [Text], jobs: [Job], places: Int) -> Bool {
+  (every entry in named {
+    jobs.get(entry.job) is some(job)
+      and entry.name == job.name
+      and entry.tool_count == job.places_needed()
+      and entry.unused_pins == job.unused_pins(pinned)
+      and not job.fits(pinned, places)
+  })
+    and (every at in 1..named.size { named[at - 1].job < named[at].job })
+    and every index, job in jobs {
+      job.fits(pinned, places) or any entry in named { entry.job == index }
+    }
 }

@@ -61,7 +61,7 @@ fn Layout.follow(edit self, take step: Step, jobs: [Job], before: ProofOnly<Befo
   load_places = @put_in(step.load)
   proof pigeonhole(@places.keys(), tool => tool, step.applied_to(before.rack))
   job_tools =
-    rules.different_tools(jobs[step.job]).map(tool => Placed { tool, place: @places[tool] })
+    rules.different_tools(jobs[step.job].tools).map(tool => Placed { tool, place: @places[tool] })
   Step { ..step, unload_places, load_places, job_tools }
 }
 

@@ -6,22 +6,16 @@ pub data Job { name: Text, tools: List<Text> }
 pub fn Job.tool_count(self) -> Size {
   claim result == @places_needed()
 
-  tools = Set.of(@tools)
-  proof {
-    pigeonhole(tools.keys(), tool => tool, without_repeats(@tools))
-    pigeonhole(without_repeats(@tools), tool => tool, tools.keys())
-  }
-
-  tools.size
+  different_tools(@tools).size
 }
 
-// Each of the job's tools once, in the order that it lists them.
-pub fn different_tools(job: Job) -> List<Text> {
-  claim result == without_repeats(job.tools)
+// Each of the tools once, in the order that they're listed.
+pub fn different_tools(tools: [Text]) -> List<Text> {
+  claim result == without_repeats(tools)
 
   var seen = Set<Text>()
-  for at, tool in job.tools {
-    invariant seen.keys() == without_repeats(job.tools[..at])
+  for at, tool in tools {
+    invariant seen.keys() == without_repeats(tools[..at])
 
     seen.add(tool)
   }
@@ -32,8 +26,16 @@ pub fn different_tools(job: Job) -> List<Text> {
 // The claims count a job's tools this way, so that they don't take `tool_count` on trust.
 pub spec fn Job.places_needed(self) -> Int { without_repeats(@tools).size }
 
+pub spec fn Job.unused_pins(self, pinned: [Text]) -> Int {
+  without_repeats(pinned).count(pin => not @tools.has(pin))
+}
+
+pub spec fn Job.fits(self, pinned: [Text], places: Int) -> Bool {
+  @places_needed() + @unused_pins(pinned) <= places
+}
+
 pub spec fn without_repeats(tools: [Text]) -> [Text] {
-  claim has_no_repeats(result)
+  claim has_no_repeats(result) and result.size <= tools.size
   claim every tool in result { tools.has(tool) }
   claim every tool in tools { result.has(tool) }
 
@@ -139,6 +141,17 @@ pub spec fn Rack.is_possible(self, places: Int) -> Bool {
     and every tool in @pinned { @held().has(tool) }
 }
 
+pub spec fn keeps_pins(steps: [Step], pinned: [Text]) -> Bool {
+  every step in steps {
+    every tool in step.unload { not pinned.has(tool) }
+  }
+}
+
+// The steps are workable from this rack, and take out no pinned tool. Their places don't matter.
+pub spec fn is_allowed(steps: [Step], start: Rack, jobs: [Job], places: Int) -> Bool {
+  is_workable(steps, start.held(), jobs, places) and keeps_pins(steps, start.pinned)
+}
+
 // What a place holds after these steps, for someone who goes by the places that they give.
 pub spec fn tool_at(place: Size, start: Rack, steps: [Step]) -> Text? {
   last = steps.last() else return start.tools.get(place)
@@ -192,4 +205,12 @@ pub spec fn have_same_changes(steps: [Step], others: [Step]) -> Bool {
       and step.unload == others[turn].unload
       and step.load == others[turn].load
   }
+}
+
+pub proof fn set_counts_each_once(set: Set<Text>, tools: [Text]) {
+  require (every tool in set { tools.has(tool) }), every tool in tools { set.has(tool) }
+  claim set.size == without_repeats(tools).size
+
+  pigeonhole(set.keys(), tool => tool, without_repeats(tools))
+  pigeonhole(without_repeats(tools), tool => tool, set.keys())
 }

@@ -58,14 +58,40 @@ pub proof fn one_turn(start: [Text], steps: [Step], turn: Int) {
   claim swaps_in(steps[..turn + 1]) == swaps_in(steps[..turn]) + steps[turn].unload.size
 }
 
-// If there's any way to do the jobs, none of them needs more tools than fit.
-pub proof fn every_job_fits(steps: [Step], job: Size, start: [Text], jobs: [Job], places: Int) {
-  require rules.is_workable(steps, start, jobs, places), job < jobs.size
-  claim jobs[job].places_needed() <= places
+// Filling in the places changes nothing else about a plan.
+pub proof fn places_change_nothing(
+  steps: [Step],
+  planned: [Step],
+  start: [Text],
+  jobs: [Job],
+  places: Int,
+) {
+  require rules.have_same_changes(steps, planned), rules.is_workable(planned, start, jobs, places)
+  require rules.changes_only_as_needed(planned, start, jobs, places)
+  claim rules.is_workable(steps, start, jobs, places)
+  claim rules.changes_only_as_needed(steps, start, jobs, places)
+  claim swaps_in(steps) == swaps_in(planned)
+  claim steps.map(step => step.job) == planned.map(step => step.job)
 
-  pigeonhole_in_range(steps, step => step.job, 0, steps.size)
-  if steps.find_where(step => step.job == job) is some(turn) {
-    spec rack = steps[turn].applied_to(rack_after(start, steps[..turn]))
-    pigeonhole(rules.without_repeats(jobs[job].tools), tool => tool, rack)
+  same_racks(steps, planned, steps.size, start)
+  prove every turn, step in steps {
+    rack_after(start, steps[..turn]) == rack_after(start, planned[..turn])
+      and step.works_on(rack_after(start, steps[..turn]), jobs, places)
+  } by {
+    same_racks(steps, planned, turn, start)
+    prove planned[turn].works_on(rack_after(start, planned[..turn]), jobs, places)
+  }
+}
+
+proof fn same_racks(steps: [Step], planned: [Step], done: Int, start: [Text]) {
+  require rules.have_same_changes(steps, planned), 0 <= done <= steps.size
+  decreases done
+  claim rack_after(start, steps[..done]) == rack_after(start, planned[..done])
+  claim swaps_in(steps[..done]) == swaps_in(planned[..done])
+
+  if done > 0 {
+    same_racks(steps, planned, done - 1, start)
+    one_turn(start, steps, done - 1)
+    one_turn(start, planned, done - 1)
   }
 }
