@@ -30,14 +30,23 @@ take out ["green"], put in ["blue"], do Whale
 demo/main.stet is a longer example.
 
 ## The call
-`rack.plan(jobs, places, options)` plans for a rack that starts empty. A *swap* is taking one tool out to make room for another, so first filling the rack is free. Tools are the same if their names match exactly, and one that a job lists twice takes one place.
+`rack.plan(jobs, places, options)` plans for a rack that starts empty. A *swap* is taking one tool out to make room for another, so filling an empty place is free. Tools are the same if their names match exactly, and one that a job lists twice takes one place.
 
 | In the plan | What it is |
 |-|-|
 | `steps` | One for each job, in order. Take out `unload`, put in `load`, and then do `jobs[step.job]`. |
+| `final_rack` | The rack as the last step leaves it, to start the next plan from. |
 | `order()` | Just the jobs' positions in your list, in the order to do them. |
 | `swaps` | How many tools the steps take out. |
 | `lower_bound` | No order has fewer swaps. If it equals `swaps`, this order is the best there is. |
+
+Places are counted from 0. A step takes its tools out first. The new ones then go in, in the order that the job lists them, each into the lowest empty place. A tool never moves while it's in the rack.
+
+| In a step | What it is |
+|-|-|
+| `unload_places` | The place of each tool in `unload`. |
+| `load_places` | The place of each tool in `load`. |
+| `job_tools` | The `tool` and `place` of each of the job's tools, once each and in the order that it lists them. |
 
 If any jobs need more tools than fit, the call fails with `TooManyTools`, whose `jobs` has each one's position, name and tool count. It prints as `the rack holds 2 tools, but "Robin" needs 4`.
 
@@ -48,33 +57,96 @@ The options may be left out, or given as in `rack.Options { effort: 0 }`.
 | `effort` | 200,000,000 | How much work to spend on the search. The default takes up to a second or two in an optimized build, besides the setup that's described below. With 0, the jobs stay in your order, and only the swaps are planned. |
 | `seed` | 0 | The same jobs and options always give the same plan. Another seed may find a better one. |
 
-## What to expect
-With the default effort, a dozen jobs or so usually get a best order, and a lower bound that says so. If each needs dozens of tools, the bound may not close even for ten. Longer lists get a good order, by simulated annealing. Their lower bound can be far below the best order's swaps, so a gap doesn't mean that a better order exists. From about a hundred jobs, more effort finds fewer swaps.
+## Starting from the rack as it stands
+`rack.plan_from(start, jobs, places, options)` plans for a rack that already holds some tools. Here are two days in a row, with white kept on for good:
 
-There's no search if the effort is 0, or if your order loads no tool twice. The time then grows with the number of jobs times the places that they fill. With 20 places, 100,000 jobs took under 2 seconds, and with 5,000 places, 10,000 jobs took 7.
+```stet
+import local/rack { Job, Rack }
+
+// Returns the rack as the day leaves it.
+fn run_day(day: Str, start: Rack, jobs: [Job]) -> Rack {
+  plan = rack.plan_from(start, jobs, 3)
+  Console.print("{day}: {plan.swaps.with_noun("swap", "swaps")}")
+  for step in plan.steps {
+    for at, tool in step.unload { Console.print("  take {tool} out of {step.unload_places[at]}") }
+    for at, tool in step.load { Console.print("  put {tool} in {step.load_places[at]}") }
+    needles = step.job_tools.map(placed => "{placed.tool} in {placed.place}").join(", ")
+    Console.print("  do {jobs[step.job].name} with {needles}")
+  }
+
+  plan.final_rack
+}
+
+fn main() {
+  rose = Job { name: "Rose", tools: ["red", "green"] }
+  whale = Job { name: "Whale", tools: ["blue", "white"] }
+  daisy = Job { name: "Daisy", tools: ["white", "green"] }
+  bee = Job { name: "Bee", tools: ["yellow", "black", "white"] }
+
+  start = Rack { tools: Map.of_pairs([(0, "white"), (2, "red")]), pinned: ["white"] }
+  after_monday = run_day("Monday", start, [whale, rose])
+  _ = run_day("Tuesday", after_monday, [bee, daisy])
+}
+```
+```text
+Monday: 1 swap
+  put blue in 1
+  do Whale with blue in 1, white in 0
+  take blue out of 1
+  put green in 1
+  do Rose with red in 2, green in 1
+Tuesday: 2 swaps
+  do Daisy with white in 0, green in 1
+  take green out of 1
+  take red out of 2
+  put yellow in 1
+  put black in 2
+  do Bee with yellow in 1, black in 2, white in 0
+```
+
+| In a `Rack` | Default | What it is |
+|-|-|-|
+| `tools` | none | A map from each place to its tool. A place that isn't in it is empty, and costs nothing. A plan's `final_rack` has them in the order of their places. |
+| `pinned` | none | Tools in the rack that are never taken out. Any job may use them. |
+
+Taking out a starting tool is a swap like any other, and one that no job needs stays until its place is wanted. The order, the swaps and the lower bound are all for this rack and these pins.
+
+The call has two failures of its own, and never fails with `TooManyTools`:
+- `ImpossibleRack` comes first, even with no jobs. It has the `tool`, and a `fault` that's `:no_such_place`, `:in_two_places` or `:pinned_but_absent`.
+- `NoRoom` is for jobs whose tools, plus the pinned tools that they don't use, are more than the places. It's like `TooManyTools`, but each of its `jobs` also has `unused_pins`. It prints as `the rack holds 3 tools, but "Robin" needs 3 besides 1 pinned`.
+
+## What to expect
+With the default effort, a dozen jobs or so usually get a best order, and a lower bound that says so, from any starting rack. If each needs dozens of tools, the bound may not close even for ten. Longer lists get a good order, by simulated annealing. Their lower bound can be far below the best order's swaps, so a gap doesn't mean that a better order exists. From about a hundred jobs, more effort finds fewer swaps.
+
+There's no search if the effort is 0, or if your order never puts in a tool that it took out. The time then grows with the number of jobs times the places that are filled. With 20 places, 100,000 jobs took under 2 seconds, and with 5,000 places, 10,000 jobs took 7.
 
 A search has some setup that the effort doesn't limit, and that grows with the square of the number of jobs, times the number of different tools. With 1,000 tools and 20 places, 10,000 jobs took 2 or 3 seconds in all, and 50,000 took 2 minutes. With nearly 30,000 tools, 10,000 jobs took 2 minutes too.
 
 ## What's proved
-These hold for any jobs, rack and options. The claims are on `plan` and `Plan.order` in rack.stet, and their terms are in src/rules.stet.
+These hold for any jobs, rack and options. The claims are on `plan`, `plan_from` and `Plan.order` in rack.stet, and most of their terms are in src/rules.stet. A "way of doing the jobs" begins with the same rack as the plan, and takes out no pinned tool.
 - Every job is done exactly once and finds all its tools, and the rack never holds more than fit. No step takes out a tool that isn't there, or puts in one that is.
 - A tool is only put in just before a job that needs it. Tools are only taken out to make room, so a step that takes any out leaves the rack full.
+- Whoever follows the steps from the starting rack finds each tool in the place that the step gives, whether to take it out or to use it. Each new tool goes in the lowest empty place, and the rack has that place. `job_tools` has each of the job's tools once, in the order that it lists them.
+- A pinned tool is never taken out, and is in its first place after every step.
+- `final_rack` is the rack that the steps leave, with the same pins. The next call won't refuse it as impossible, given the same number of places.
 - `order()` is the order of the steps.
 - `swaps` is the number of tools that the steps take out, and no way of doing the jobs in that order has fewer.
 - No way of doing the jobs in your order has fewer swaps than the plan. The plan keeps your order unless it has fewer swaps than all of those ways.
 - No way of doing the jobs in any order has fewer swaps than `lower_bound`, which is between 0 and `swaps`.
-- The call fails just when some job needs more tools than fit, and so never when there is a way to do the jobs. The failure gives the rack's size, and lists each such job once, in your order, with its name and its number of different tools. It lists no others.
+- A starting rack is refused just when it has one of the three faults, whatever the jobs are. The failure gives a fault that it really has, with the tool at fault.
+- Otherwise the call fails just when some job's tools, plus the pinned tools that it doesn't use, are more than fit, and so never when there is a way to do the jobs. The failure gives the rack's size, and lists each such job once, in your order, with its name, its number of different tools and, in `NoRoom`, its number of unused pins. It lists no others.
 - With an effort of 0 the jobs keep your order, and with any effort the call comes to an end.
 - The call can't panic, unless it runs out of memory. No index is out of range, no sum overflows, and nothing recurses.
 
 ## Where the proofs stop
-- **Memory.** A search keeps a bit for each job and tool. The call checks that there are no more than 2^60 of those, and that the number of swaps fits in an Int. It panics otherwise, but no machine could hold that much. It's proved that this can only happen if the number of jobs, times all the tools that they list, is over 2^60. That's the one call of `panic` that `stet add` reports.
+- **Memory.** A search keeps a bit for each job and tool. The call checks that there are no more than 2^60 of those, and that the number of swaps fits in an Int. It panics otherwise, but no machine could hold that much. It's proved that this can only happen if the number of jobs, times all the tools that they and the starting rack list, is over 2^60. That's the one call of `panic` that `stet add` reports.
 - **One guard.** `stet add` reports a guard on a count. It's proved never to fail.
 - **Time.** The call is proved to end, but not how soon.
 - The proofs take the claims of Stet's own libraries as given, such as those on sorting and random numbers.
 
 ## What's only tested
 - How good the order is, beyond being no worse than yours, and how close the lower bound comes. Short lists are compared with a model that tries every rack in every order.
-- That the same jobs and options give the same plan.
+- That a step's new tools go in in the order that its job lists them, and that `final_rack` lists its tools by place.
+- That the same jobs, rack and options give the same plan.
 - That a long list is planned quickly when there's no search.
-- The wording of the failure's message.
+- The wording of the failures' messages.

@@ -1,6 +1,6 @@
 // Plans long lists with the default options, and follows each plan to see that it works.
 
-import rack { Job }
+import rack { Job, Rack }
 import random
 
 fn random_jobs(count: Size, tool_count: Size) -> List<Job> {
@@ -28,6 +28,32 @@ fn check(jobs: [Job], places: Size) {
   Console.print("{jobs.size} jobs: {plan.swaps} swaps, down from {listed.swaps}")
 }
 
+// Starts from a full rack whose first places are pinned, and follows the plan place by place.
+fn check_from_rack(jobs: [Job], places: Size, pin_count: Size) {
+  var row = List.filled_by(places, place => "tool {place}")
+  start = Rack {
+    tools: Map.of_pairs(List.filled_by(places, place => (place, row[place]))),
+    pinned: row[..pin_count],
+  }
+
+  plan = rack.plan_from(start, jobs, places)
+  for step in plan.steps {
+    if step.load_places != step.unload_places.sorted() { panic("the emptied places aren't filled") }
+    for at, place in step.unload_places {
+      if place < pin_count { panic("a pinned tool is taken out") }
+      if row[place] != step.unload[at] { panic("a tool isn't where it's taken from") }
+    }
+
+    for at, place in step.load_places { row[place] = step.load[at] }
+    if step.job_tools.map(placed => row[placed.place]) != jobs[step.job].tools {
+      panic("a job's tools aren't where the step says")
+    }
+  }
+
+  if plan.final_rack.tools.values() != row { panic("the plan ends with another rack") }
+  Console.print("{jobs.size} jobs from a rack of {places}: {plan.swaps} swaps")
+}
+
 // Every pair of 50 tools is a job, and they all fit in the rack together. So trying every order
 // never has to turn back, and goes as deep as the effort allows.
 fn check_deepest_search() {
@@ -46,4 +72,6 @@ fn main() {
   check_deepest_search()
   check(random_jobs(100, 60), 20)
   check(random_jobs(10_000, 1000), 20)
+  check_from_rack(random_jobs(10_000, 1000), 20, 3)
+  check_from_rack(random_jobs(100, 200_000), 100_000, 99_900)
 }

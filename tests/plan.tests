@@ -134,3 +134,14 @@ test "there may be no jobs, no tools or no places" {
 }
 
 test "a huge rack needs no swaps" { expect rack.plan(jobs_of("ab cd ef"), 1 << 56).swaps == 0 }
+
+test "a caller can catch the refusal without naming it, and take it apart" {
+  var seen = ""
+  _ = rack.plan(jobs_of("a abc"), 2) catch e {
+    TooManyTools { places, jobs } = e
+    Oversized { job, name, tool_count } = jobs[0]
+    seen = "{places} {job} {name} {tool_count}"
+  }
+
+  expect seen == "2 1 abc 3"
+}
