@@ -42,8 +42,10 @@ pub fn assign_places(
   (placed, Rack { tools: in_place_order(layout.tools), pinned: start.pinned })
 }
 
+// What the claims need to know of the steps so far. `rack` has the tools that they leave in.
 spec data Before { start: Rack, steps: List<Step>, rack: List<Text>, places: Size }
 
+// Makes the step's changes, and returns it with its places filled in.
 fn Layout.follow(edit self, take step: Step, jobs: [Job], before: ProofOnly<Before>) -> Step {
   proved require @holds(before.rack, before.places)
     and step.works_on(before.rack, jobs, before.places)
@@ -128,19 +130,20 @@ fn lowest_empty(tools: Map<Int, Text>, from: Size) -> Size {
   claim result <= tools.size and not tools.has(result)
   claim every lower in 0..result { tools.has(lower) }
   claim never panics
-  claim terminates
 
-  var place = from
-  proof pigeonhole(range_list(0, place), lower => lower, tools.keys())
-  while tools.has(place) {
-    decreases tools.size - place
-    invariant place <= tools.size and every lower in 0..place { tools.has(lower) }
-
-    proof pigeonhole(range_list(0, place + 1), lower => lower, tools.keys())
-    place += 1
+  for place in from..tools.size {
+    if not tools.has(place) { return place }
   }
 
-  place
+  // Every tool is in one of the places before this one.
+  proof {
+    pigeonhole(range_list(0, from), lower => lower, tools.keys())
+    if tools.has(tools.size) {
+      pigeonhole(range_list(0, tools.size + 1), lower => lower, tools.keys())
+    }
+  }
+
+  tools.size
 }
 
 // It has just these tools, in places that exist.

@@ -87,6 +87,7 @@ proof fn gains_no_pins(steps: [Step], done: Int, start: [Text], pinned: [Text]) 
   }
 }
 
+// After the same steps, the whole rack has just the tools of the rest of it, and the pinned ones.
 proof fn racks_differ_by_pins(
   steps: [Step],
   done: Int,
@@ -174,6 +175,7 @@ proof fn loses_no_pins(steps: [Step], done: Int, start: [Text], pinned: [Text]) 
   }
 }
 
+// The pinned tools are in their first places after every step, and so are in the final rack.
 pub proof fn all_stay_in_place(steps: [Step], end: Rack, start: Rack, jobs: [Job], places: Size) {
   require keeps_pins(steps, start.pinned), rules.all_placed(steps, start, jobs, places)
   require start.is_possible(places), rules.are_left_by(end.tools, start, steps)
