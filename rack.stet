@@ -219,7 +219,6 @@ pub fn plan_from(start: Rack, jobs: [Job], places: Size, options: Options = Opti
   spec planned = found
   (steps, final_rack) = placing.assign_places(take found.steps, start, jobs, places)
   proof runs.places_change_nothing(steps, planned.steps, start.held(), jobs, places)
-  prove rules.keeps_pins(steps, start.pinned)
   proof pins.all_stay_in_place(steps, final_rack, start, jobs, places)
   Plan { steps, swaps: found.swaps, lower_bound: found.lower_bound, final_rack }
 }
@@ -249,17 +248,11 @@ fn plan_around_pins(start: Rack, jobs: [Job], places: Size, options: Options) ->
   copied: List<Job> = if pinned.is_empty() { [] } else { pinning.unpinned_jobs(jobs, start.pinned) }
   rest = if pinned.is_empty() { jobs } else { copied[..] }
   spec problem = pins.Rest { start: held, jobs: rest, places: free }
-  prove every index, job in jobs {
-    pins.are_unpinned(rest[index].tools, job.tools, start.pinned)
-  }
 
-  prove problem.is_of(start, jobs, places)
   prove every index, job in rest { job.places_needed() <= free } by {
     pins.fits_in_rest(job.tools, jobs[index], start.pinned)
   }
 
-  prove rest.size * (held.size + rest.sum(job => job.tools.size))
-    <= jobs.size * (start.tools.size + jobs.sum(job => job.tools.size))
   found = plan_swaps(held, rest, free, options)
   proof pins.works_in_whole(found.steps, problem, start, jobs, places)
   prove every rival: List<Step> {

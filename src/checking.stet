@@ -74,7 +74,6 @@ pub fn misfits(start: Rack, jobs: [Job], places: Size) -> List<Misfit> {
     }
 
     unused_pins = pins.size - used.size
-    prove unused_pins == job.unused_pins(start.pinned)
     if tool_count + unused_pins > places {
       found.push(Misfit { job: index, name: job.name, tool_count, unused_pins })
     }

@@ -21,7 +21,6 @@ pub fn unpinned_tools(start: Rack) -> List<Text> {
   prove has_no_repeats(tools)
   kept = without_pins(tools, Set.of(start.pinned))
   prove are_unpinned(kept, start.held(), start.pinned)
-  prove has_no_repeats(kept + without_repeats(start.pinned))
   proof pins.same_members(start.held(), kept + without_repeats(start.pinned))
   kept
 }

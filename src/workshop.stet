@@ -48,7 +48,6 @@ pub fn Workshop.new(start: [Text], jobs: [Job], places: Size) -> Workshop {
   }
 
   tools = all_tools(start, jobs)
-  prove jobs.size * tools.size <= jobs.size * (start.size + jobs.sum(job => job.tools.size))
   if i128(jobs.size) * i128(tools.size) > max_bits { too_large_for_memory() }
   numbers = numbers_of(tools)
   Workshop {

@@ -44,6 +44,5 @@ proof fn start_forces_swaps(rival: [Step], job: Size, shop: Workshop) {
   require rivals.works(rival, shop), job < shop.needs.size
   claim swaps_by(job, rival) >= run_size(true, [], shop.needs[job], shop) - shop.places
 
-  rivals.does_every_job(rival, job, shop)
   rivals.run_size_forces_swaps(rival, [], [job], shop.needs[job], -1, turn_of(job, rival), shop)
 }

@@ -282,6 +282,8 @@ pub proof fn covered_costs_no_more(
       covered_costs_no_more(first + 1, turns, start, jobs, order, leaders, places)
       spec tools = tools_in(first, done, start, jobs, order)
       spec from = leader_turn(first, turns)
+
+      // The leaders' run has all the tools of this one.
       prove every tool in tools { is_present_in(tool, from, end, start, jobs, leaders) }
 
       if from < end - 1 {

@@ -55,10 +55,8 @@ pub proof fn works_in_whole(steps: [Step], rest: Rest, start: Rack, jobs: [Job],
     every tool in step.unload { not start.pinned.has(tool) }
   } by {
     gains_no_pins(steps, turn, rest.start, start.pinned)
-    prove step.works_on(rack_after(rest.start, steps[..turn]), rest.jobs, rest.places)
   }
 
-  prove keeps_pins(steps, start.pinned)
   prove every turn, step in steps {
     step.works_on(rack_after(start.held(), steps[..turn]), jobs, places)
       and (step.unload.size == 0
@@ -81,10 +79,7 @@ proof fn gains_no_pins(steps: [Step], done: Int, start: [Text], pinned: [Text]) 
   decreases done
   claim every tool in rack_after(start, steps[..done]) { not pinned.has(tool) }
 
-  if done > 0 {
-    gains_no_pins(steps, done - 1, start, pinned)
-    runs.one_turn(start, steps, done - 1)
-  }
+  if done > 0 { gains_no_pins(steps, done - 1, start, pinned) }
 }
 
 // After the same steps, the whole rack has just the tools of the rest of it, and the pinned ones.
@@ -111,8 +106,6 @@ proof fn racks_differ_by_pins(
 
   if done > 0 {
     racks_differ_by_pins(steps, done - 1, rest, start, jobs, places)
-    runs.one_turn(start.held(), steps, done - 1)
-    runs.one_turn(rest.start, steps, done - 1)
     step_passes_pins_by(
       steps[done - 1],
       rack_after(start.held(), steps[..done - 1]),
@@ -125,9 +118,6 @@ proof fn racks_differ_by_pins(
 proof fn step_passes_pins_by(step: Step, whole: [Text], part: [Text], pins: [Text]) {
   require is_permutation(whole, part + pins), every tool in pins { not step.unload.has(tool) }
   claim is_permutation(step.applied_to(whole), step.applied_to(part) + pins)
-
-  permutation_filter(whole, part + pins, tool => not step.unload.has(tool))
-  prove pins.filter(tool => not step.unload.has(tool)) == pins
 }
 
 // A job that fits beside the pins fits in the rest of the rack, and no other does.
@@ -139,7 +129,6 @@ pub proof fn fits_in_rest(kept: [Text], job: Job, pinned: [Text]) {
   spec unused = without_repeats(pinned).filter(pin => not job.tools.has(pin))
   spec by_job = without_repeats(job.tools) + unused
   spec by_pins = without_repeats(kept) + without_repeats(pinned)
-  prove rules.has_no_repeats(by_job) and rules.has_no_repeats(by_pins)
   pigeonhole(by_job, tool => tool, by_pins)
   pigeonhole(by_pins, tool => tool, by_job)
 }
@@ -153,11 +142,8 @@ pub proof fn every_job_fits(steps: [Step], job: Size, start: Rack, jobs: [Job], 
   pigeonhole_in_range(steps, step => step.job, 0, steps.size)
   if steps.find_where(step => step.job == job) is some(turn) {
     loses_no_pins(steps, turn + 1, start.held(), start.pinned)
-    runs.one_turn(start.held(), steps, turn)
     spec unused = without_repeats(start.pinned).filter(pin => not jobs[job].tools.has(pin))
     spec tools = without_repeats(jobs[job].tools) + unused
-    prove rules.has_no_repeats(tools)
-    prove steps[turn].works_on(rack_after(start.held(), steps[..turn]), jobs, places)
     pigeonhole(tools, tool => tool, rack_after(start.held(), steps[..turn + 1]))
   }
 }
@@ -169,10 +155,7 @@ proof fn loses_no_pins(steps: [Step], done: Int, start: [Text], pinned: [Text]) 
   decreases done
   claim every tool in pinned { rack_after(start, steps[..done]).has(tool) }
 
-  if done > 0 {
-    loses_no_pins(steps, done - 1, start, pinned)
-    runs.one_turn(start, steps, done - 1)
-  }
+  if done > 0 { loses_no_pins(steps, done - 1, start, pinned) }
 }
 
 // The pinned tools are in their first places after every step, and so are in the final rack.
@@ -194,7 +177,6 @@ pub proof fn all_stay_in_place(steps: [Step], end: Rack, start: Rack, jobs: [Job
   claim every tool in start.pinned { end.held().has(tool) } by {
     if start.tools.entry_list().first_where(entry => entry.value == tool) is some(entry) {
       stays_in_place(steps, steps.size, entry.key, start, jobs, places)
-      prove end.tools.get(entry.key) == tool
     }
   }
 }
@@ -215,11 +197,7 @@ proof fn stays_in_place(
   decreases done
   claim rules.tool_at(place, start, steps[..done]) == start.tools.get(place)
 
-  if done > 0 {
-    stays_in_place(steps, done - 1, place, start, jobs, places)
-    prove steps[done - 1].moves_rightly(start, steps[..done - 1], places)
-    prove steps[..done][..done - 1] == steps[..done - 1]
-  }
+  if done > 0 { stays_in_place(steps, done - 1, place, start, jobs, places) }
 }
 
 pub proof fn same_members(a: [Text], b: [Text]) {

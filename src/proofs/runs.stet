@@ -26,17 +26,13 @@ pub proof fn run_forces_swaps(
   decreases last - first
   claim swaps_in(steps[..last + 1]) >= swaps_in(steps[..first + 1]) + tools.size - places
 
-  if first >= 0 {
-    one_turn(start, steps, first)
-    prove steps[first].works_on(rack_after(start, steps[..first]), jobs, places)
-  }
+  if first >= 0 { one_turn(start, steps, first) }
 
   if first == last {
     pigeonhole(tools, tool => tool, rack_after(start, steps[..first + 1]))
   } else {
     // Each tool that the next step takes out pays for itself, and the others are left to the rest.
     spec unload = steps[first + 1].unload
-    one_turn(start, steps, first + 1)
     pigeonhole(tools.filter(tool => unload.has(tool)), tool => tool, unload)
     run_forces_swaps(
       steps,
@@ -73,25 +69,8 @@ pub proof fn places_change_nothing(
   claim swaps_in(steps) == swaps_in(planned)
   claim steps.map(step => step.job) == planned.map(step => step.job)
 
-  same_racks(steps, planned, steps.size, start)
   prove every turn, step in steps {
     rack_after(start, steps[..turn]) == rack_after(start, planned[..turn])
       and step.works_on(rack_after(start, steps[..turn]), jobs, places)
-  } by {
-    same_racks(steps, planned, turn, start)
-    prove planned[turn].works_on(rack_after(start, planned[..turn]), jobs, places)
-  }
-}
-
-proof fn same_racks(steps: [Step], planned: [Step], done: Int, start: [Text]) {
-  require rules.have_same_changes(steps, planned), 0 <= done <= steps.size
-  decreases done
-  claim rack_after(start, steps[..done]) == rack_after(start, planned[..done])
-  claim swaps_in(steps[..done]) == swaps_in(planned[..done])
-
-  if done > 0 {
-    same_racks(steps, planned, done - 1, start)
-    one_turn(start, steps, done - 1)
-    one_turn(start, planned, done - 1)
   }
 }

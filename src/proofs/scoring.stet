@@ -64,9 +64,6 @@ proof fn numbers_count_tools(first: Int, last: Int, order: [Size], shop: Worksho
   prove every tool in tools { names.has(tool) } by {
     prove every number, name in shop.tools {
       if name == tool and first < 0 and shop.held.has(number) { names.has(tool) }
-    } by {
-      prove is_in_run(number, first < 0, run, next, shop)
-      prove numbers.has(number)
     }
 
     prove every turn in max(first, 0)..last + 1 {
@@ -77,7 +74,6 @@ proof fn numbers_count_tools(first: Int, last: Int, order: [Size], shop: Worksho
         if name == tool and shop.needs[order[turn]].has(number) { names.has(tool) }
       } by {
         prove is_in_run(number, first < 0, run, next, shop)
-        prove numbers.has(number)
       }
     }
   }

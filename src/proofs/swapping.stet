@@ -51,10 +51,7 @@ proof fn rack_has_no_repeats(steps: [Step], done: Int, start: [Text], jobs: [Job
   decreases done
   claim has_no_repeats(rack_after(start, steps[..done]))
 
-  if done > 0 {
-    rack_has_no_repeats(steps, done - 1, start, jobs, places)
-    runs.one_turn(start, steps, done - 1)
-  }
+  if done > 0 { rack_has_no_repeats(steps, done - 1, start, jobs, places) }
 }
 
 // Keeping the tools that are needed soonest makes only the swaps that are forced. After `done`
@@ -97,7 +94,6 @@ proof fn stays_ahead(
     prove step.works_on(rack, jobs, places) and keeps_soonest(step, rack, turn, jobs, order, places)
     rack_has_no_repeats(steps, turn, start, jobs, places)
     applying(step, rack)
-    runs.one_turn(start, steps, turn)
     stays_ahead(steps, turn, done, step.load, start, jobs, order, places)
     forced.last_run_is_costliest(done, start, jobs, order, places)
     if lacking.any(tool => step.unload.has(tool)) {
