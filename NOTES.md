@@ -1,7 +1,7 @@
 # Notes
 
 ## Open questions about the spec
-None.
+- **Must a caller who takes a `Step` or a `Plan` apart by a pattern still build?** Here that isn't counted as calling the package as it was documented, since the README only ever read their fields. Both have new fields, so such a pattern needs a `..`. Building one still works, but a step that's built without places isn't equal to a planned one. The alternative is to give places only from `plan_from`, in types of its own.
 
 ## Rules that must always hold
 "Nobody" means nobody who starts from the same rack and leaves its pinned tools in.
@@ -22,6 +22,7 @@ None.
 - A swap is one tool taken out to make room, even a starting tool. Filling an empty place is free.
 - The effort doesn't limit the search's setup.
 - A step takes its tools out first. The new ones then go in, in the order that the job lists them, each into the lowest empty place.
+- `plan` only ever fails with `TooManyTools`, and its fields stay as they are, so that callers who catch it still build.
 - A place below 0 is one that the rack doesn't have.
 - A tool that's pinned twice counts once.
 - Equal starting racks give the same plan, in whatever order their places were written.
