@@ -1,7 +1,7 @@
 # Notes
 
 ## Open questions about the spec
-- **Must a caller who takes a `Step` or a `Plan` apart by a pattern still build?** Here that isn't counted as calling the package as it was documented, since the README only ever read their fields. Both have new fields, so such a pattern needs a `..`. Building one still works, but a step that's built without places isn't equal to a planned one. The alternative is to give places only from `plan_from`, in types of its own.
+- **May sparing a wanted tool cost extra swaps today?** The ticket has unwanted tools go first, and a wanted one only "when nothing else can go". That breaks rule 4 when a later job needs the unwanted tool. Say that two places hold white and red, red is wanted, A needs blue and then B needs white. Sparing red takes 2 swaps, and taking it out takes 1. The ticket doesn't lift rule 4, so here red goes. The alternative is to let rules 4 and 7 give way when there's a list.
 
 ## Rules that must always hold
 "Nobody" means nobody who starts from the same rack and leaves its pinned tools in.
@@ -17,12 +17,16 @@
 10. Whoever follows the steps from the starting rack finds every tool in the place that the step gives, only fills empty places that exist, and ends with the rack that the plan gives.
 11. A pinned tool never leaves its place.
 12. A starting rack is refused, before any job is, if it has a tool in a place that doesn't exist, one tool in two places, or a pin on a tool that isn't in it. No other rack is refused.
+13. A list of wanted tools never gets a rack or a job refused, and never changes the order of the jobs.
+14. With no wanted tools, every answer is just as it was before there was such a list.
 
 ## Other rules
 - A swap is one tool taken out to make room, even a starting tool. Filling an empty place is free.
+- Unwanted tools are taken out before wanted ones, unless doing so all through the plan would cost a swap, or leave fewer wanted tools at the end. Then the plan keeps the tools that are needed soonest, and the list only decides between those that are next needed by the same job, or by none.
 - The effort doesn't limit the search's setup.
 - A step takes its tools out first. The new ones then go in, in the order that the job lists them, each into the lowest empty place.
 - `plan` only ever fails with `TooManyTools`, and its fields stay as they are, so that callers who catch it still build.
+- A caller who takes a `Step` or a `Plan` apart by a pattern has to allow for new fields.
 - A place below 0 is one that the rack doesn't have.
 - A tool that's pinned twice counts once.
 - Equal starting racks give the same plan, in whatever order their places were written.
