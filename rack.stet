@@ -66,7 +66,9 @@ TooManyTools is Shown {
 }
 
 // Orders the jobs, and plans their swaps, for a rack that has this many places and starts empty.
-pub fn plan(jobs: [Job], places: Size, options: Options = Options {}) -> Plan fails TooManyTools {
+// The `wanted` tools are left in the rack where that costs no swap.
+pub fn plan(jobs: [Job], places: Size, options: Options = Options {}, wanted: [Text] = []) -> Plan
+    fails TooManyTools {
   // The jobs are refused just when one of them needs more tools than fit, and those are named.
   claim fails == jobs.any(job => job.places_needed() > places)
   claim if fails TooManyTools(problem) {
@@ -133,7 +135,7 @@ pub fn plan(jobs: [Job], places: Size, options: Options = Options {}) -> Plan fa
     jobs.size * jobs.sum(job => job.tools.size) > 1 << 60
   }
 
-  plan_from(Rack {}, jobs, places, options) catch e {
+  plan_from(Rack {}, jobs, places, options, wanted) catch e {
     NoRoom(problem) = e else never
     oversized = problem.jobs.map(misfit => {
       Oversized { job: misfit.job, name: misfit.name, tool_count: misfit.tool_count }
@@ -144,8 +146,13 @@ pub fn plan(jobs: [Job], places: Size, options: Options = Options {}) -> Plan fa
 }
 
 // The same, for a rack that starts as given, such as an earlier plan's `final_rack`.
-pub fn plan_from(start: Rack, jobs: [Job], places: Size, options: Options = Options {}) -> Plan
-    fails ImpossibleRack | NoRoom {
+pub fn plan_from(
+  start: Rack,
+  jobs: [Job],
+  places: Size,
+  options: Options = Options {},
+  wanted: [Text] = [],
+) -> Plan fails ImpossibleRack | NoRoom {
   // A rack is refused just when it can't be, whatever the jobs are, and the fault is a true one.
   claim (fails ImpossibleRack) == not start.is_possible(places)
   claim if fails ImpossibleRack(problem) { problem.is_true_of(start, places) }
@@ -215,7 +222,7 @@ pub fn plan_from(start: Rack, jobs: [Job], places: Size, options: Options = Opti
     fail NoRoom { places, jobs: misfits }
   }
 
-  found = plan_around_pins(start, jobs, places, options)
+  found = plan_around_pins(start, jobs, places, options, wanted)
   spec planned = found
   (steps, final_rack) = placing.assign_places(take found.steps, start, jobs, places)
   proof runs.places_change_nothing(steps, planned.steps, start.held(), jobs, places)
@@ -224,7 +231,13 @@ pub fn plan_from(start: Rack, jobs: [Job], places: Size, options: Options = Opti
 }
 
 // Plans the swaps in the places that aren't pinned.
-fn plan_around_pins(start: Rack, jobs: [Job], places: Size, options: Options) -> Plan {
+fn plan_around_pins(
+  start: Rack,
+  jobs: [Job],
+  places: Size,
+  options: Options,
+  wanted: [Text],
+) -> Plan {
   proved require start.is_possible(places) and every job in jobs { job.fits(start.pinned, places) }
   claim rules.is_allowed(result.steps, start, jobs, places)
   claim rules.changes_only_as_needed(result.steps, start.held(), jobs, places)
@@ -253,7 +266,7 @@ fn plan_around_pins(start: Rack, jobs: [Job], places: Size, options: Options) ->
     pins.fits_in_rest(job.tools, jobs[index], start.pinned)
   }
 
-  found = plan_swaps(held, rest, free, options)
+  found = spare_wanted(plan_swaps(held, rest, free, options), held, rest, free, wanted)
   proof pins.works_in_whole(found.steps, problem, start, jobs, places)
   prove every rival: List<Step> {
     if rules.is_allowed(rival, start, jobs, places) { found.stands_up_to(rival) }
@@ -262,6 +275,19 @@ fn plan_around_pins(start: Rack, jobs: [Job], places: Size, options: Options) ->
   }
 
   found
+}
+
+// Chooses again which tools to take out. The order is settled by now, so the list can't sway it.
+fn spare_wanted(
+  take found: Plan,
+  start: [Text],
+  jobs: [Job],
+  places: Size,
+  wanted: [Text],
+) -> Plan {
+  if wanted.is_empty() { return found }
+  steps = swapping.steps_for(start, jobs, found.order(), places, Set.of(wanted))
+  Plan { ..found, steps }
 }
 
 // Orders the jobs and plans their swaps, but gives no places.

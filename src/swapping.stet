@@ -1,6 +1,7 @@
 // Plans the swaps for jobs whose order is settled. A tool is only loaded when a job needs it, and
-// if the rack is then too full, it keeps the tools that are needed soonest. The rack begins
-// with the tools in `start`.
+// if the rack is then too full, it keeps the tools that are needed soonest. Of those that are
+// needed equally soon, or never, it keeps the wanted ones. The rack begins with the tools in
+// `start`.
 
 part proofs/swapping
 
@@ -11,7 +12,13 @@ import ./rules {
 }
 import ./timetable { Timetable }
 
-pub fn steps_for(start: [Text], jobs: [Job], order: [Size], places: Size) -> List<Step> {
+pub fn steps_for(
+  start: [Text],
+  jobs: [Job],
+  order: [Size],
+  places: Size,
+  wanted: Set<Text> = Set(),
+) -> List<Step> {
   proved require every job in order { job < jobs.size and jobs[job].places_needed() <= places }
   proved require has_no_repeats(start) and start.size <= places
   claim follows(result, order) and all_work(result, start, jobs, places)
@@ -36,7 +43,7 @@ pub fn steps_for(start: [Text], jobs: [Job], order: [Size], places: Size) -> Lis
     invariant all_work(steps, start, jobs, places)
       and all_keep_soonest(steps, start, jobs, order, places)
 
-    step = step_at(turn, rack, jobs, order, places, uses)
+    step = step_at(turn, rack, jobs, order, places, uses, wanted)
     rack = without(rack, step.unload) + step.load
     steps.push(step)
   }
@@ -63,6 +70,7 @@ fn step_at(
   order: [Size],
   places: Size,
   uses: Timetable,
+  wanted: Set<Text>,
 ) -> Step {
   proved require turn < order.size and order[turn] < jobs.size
   proved require jobs[order[turn]].places_needed() <= places
@@ -76,7 +84,7 @@ fn step_at(
   needed = Set.of(jobs[order[turn]].tools).keys()
   load = without(needed, rack)
   proof pigeonhole(needed, tool => tool, rules.without_repeats(jobs[order[turn]].tools))
-  unload = needed_last(rack, max(rack.size + load.size - places, 0), uses, turn)
+  unload = needed_last(rack, max(rack.size + load.size - places, 0), uses, turn, wanted)
   step = Step { job: order[turn], unload, load }
 
   // The job loses none of its tools, since that would take a full rack of others that it needs too.
@@ -102,7 +110,13 @@ fn step_at(
 }
 
 // Chooses `count` tools to take out. Those that this turn's job needs sort first, so they stay.
-fn needed_last(rack: [Text], count: Size, uses: Timetable, turn: Size) -> List<Text> {
+fn needed_last(
+  rack: [Text],
+  count: Size,
+  uses: Timetable,
+  turn: Size,
+  wanted: Set<Text>,
+) -> List<Text> {
   proved require has_no_repeats(rack) and count <= rack.size
   claim result.size == count and has_no_repeats(result)
   claim every out in result { rack.has(out) }
@@ -113,7 +127,7 @@ fn needed_last(rack: [Text], count: Size, uses: Timetable, turn: Size) -> List<T
   }
 
   if count == 0 { return [] }
-  soonest_first = rack.sorted_by(tool => uses.next_use(tool, turn))
+  soonest_first = rack.sorted_by(tool => (uses.next_use(tool, turn), not wanted.has(tool)))
   copy soonest_first[rack.size - count..]
 }
 

@@ -150,6 +150,36 @@ pub fn fewest_swaps_in_order(
   reached.map(((_, swaps)) => swaps).min() else panic("every job fits")
 }
 
+pub data Outcome { swaps: Int, wanted_left: Int }
+
+// Tries every choice of tools to take out, when there's no room for a job's own. Returns the fewest
+// swaps, and the most wanted tools that those can leave.
+pub fn best_outcome(
+  needs: [Tools],
+  places: Size,
+  start: Tools,
+  pinned: Tools,
+  wanted: Tools,
+) -> Outcome {
+  var reached: List<(Int, Int)> = [(start, 0)]
+  for needed in needs {
+    var next = Set<(Int, Int)>()
+    for (before, so_far) in reached {
+      excess = max(size_of(before | needed) - places, 0)
+      for out in 0..64 {
+        if size_of(out) == excess and out & (~before | needed | pinned) == 0 {
+          next.add(((before | needed) & ~out, so_far + excess))
+        }
+      }
+    }
+
+    reached = next.keys()
+  }
+
+  outcomes = reached.map(((held, swaps)) => Outcome { swaps, wanted_left: size_of(held & wanted) })
+  outcomes.min_by(outcome => (outcome.swaps, -outcome.wanted_left)) else panic("every job fits")
+}
+
 pub fn fewest_swaps_in_any_order(
   needs: [Tools],
   places: Size,
