@@ -1,7 +1,6 @@
 // Plans the swaps for jobs whose order is settled. A tool is only loaded when a job needs it, and
-// if the rack is then too full, it keeps the tools that are needed soonest. Of those that are
-// needed equally soon, or never, it keeps the wanted ones. The rack begins with the tools in
-// `start`.
+// if the rack is then too full, it keeps the tools that are needed soonest. Wanted tools are kept
+// too, where that costs no swap. The rack begins with the tools in `start`.
 
 part proofs/swapping
 
@@ -34,6 +33,51 @@ pub fn steps_for(
   claim never panics
 
   uses = Timetable.new(jobs, order)
+  soonest = course_for(start, jobs, order, places, uses, Preference { wanted, comes_first: false })
+
+  // These steps make only the swaps that are forced, and every rival has to make those too.
+  proof stays_ahead(soonest.steps, order.size, order.size, [], start, jobs, order, places)
+  proof forced.rival_pays(soonest.steps, order.size, start, jobs, order, places)
+
+  prove every rival: List<Step> {
+    if follows(rival, order) and all_work(rival, start, jobs, places) {
+      swaps_in(soonest.steps) <= swaps_in(rival)
+    }
+  } by {
+    forced.rival_pays(rival, order.size, start, jobs, order, places)
+  }
+
+  if wanted.is_empty() { return take soonest.steps }
+
+  // Always taking out the unwanted tools first is preferred, but it can cost swaps. It can even
+  // lose a wanted tool that no job needs again, by holding on to one that a job would bring back.
+  sparing = course_for(start, jobs, order, places, uses, Preference { wanted, comes_first: true })
+  is_as_good = sparing.swaps() == soonest.swaps() and sparing.left(wanted) >= soonest.left(wanted)
+  if is_as_good { take sparing.steps } else { take soonest.steps }
+}
+
+// If being wanted `comes_first`, it counts for more than how soon a later job needs a tool.
+// Otherwise it only breaks ties.
+data Preference { wanted: Set<Text>, comes_first: Bool }
+
+// Some steps, and the tools that they leave in the rack.
+data Course { steps: List<Step>, rack: List<Text> }
+
+fn Course.swaps(self) -> i128 { @steps.sum(step => i128(step.unload.size)) }
+
+fn Course.left(self, wanted: Set<Text>) -> Size { @rack.count(tool => wanted.has(tool)) }
+
+fn course_for(
+  start: [Text],
+  jobs: [Job],
+  order: [Size],
+  places: Size,
+  uses: Timetable,
+  preference: Preference,
+) -> Course {
+  proved require every job in order { job < jobs.size and jobs[job].places_needed() <= places }
+  proved require has_no_repeats(start) and start.size <= places and uses.is_for(jobs, order)
+
   var steps = List<Step>(), rack = copy start
   for turn in 0..order.size {
     invariant steps.size == turn and every earlier, step in steps { step.job == order[earlier] }
@@ -41,26 +85,14 @@ pub fn steps_for(
 
     // This is all that `stays_ahead` needs to know about how the steps were chosen.
     invariant all_work(steps, start, jobs, places)
-      and all_keep_soonest(steps, start, jobs, order, places)
+      and (preference.comes_first or all_keep_soonest(steps, start, jobs, order, places))
 
-    step = step_at(turn, rack, jobs, order, places, uses, wanted)
+    step = step_at(turn, rack, jobs, order, places, uses, preference)
     rack = without(rack, step.unload) + step.load
     steps.push(step)
   }
 
-  // These steps make only the swaps that are forced, and every rival has to make those too.
-  proof stays_ahead(steps, order.size, order.size, [], start, jobs, order, places)
-  proof forced.rival_pays(steps, order.size, start, jobs, order, places)
-
-  prove every rival: List<Step> {
-    if follows(rival, order) and all_work(rival, start, jobs, places) {
-      swaps_in(steps) <= swaps_in(rival)
-    }
-  } by {
-    forced.rival_pays(rival, order.size, start, jobs, order, places)
-  }
-
-  steps
+  Course { steps, rack }
 }
 
 fn step_at(
@@ -70,7 +102,7 @@ fn step_at(
   order: [Size],
   places: Size,
   uses: Timetable,
-  wanted: Set<Text>,
+  preference: Preference,
 ) -> Step {
   proved require turn < order.size and order[turn] < jobs.size
   proved require jobs[order[turn]].places_needed() <= places
@@ -79,12 +111,12 @@ fn step_at(
   claim result.job == order[turn] and result.works_on(rack, jobs, places)
   claim has_no_repeats(result.applied_to(rack))
   claim result.unload.size <= jobs[order[turn]].tools.size
-  claim keeps_soonest(result, rack, turn, jobs, order, places)
+  claim preference.comes_first or keeps_soonest(result, rack, turn, jobs, order, places)
 
   needed = Set.of(jobs[order[turn]].tools).keys()
   load = without(needed, rack)
   proof pigeonhole(needed, tool => tool, rules.without_repeats(jobs[order[turn]].tools))
-  unload = needed_last(rack, max(rack.size + load.size - places, 0), uses, turn, wanted)
+  unload = first_to_go(rack, max(rack.size + load.size - places, 0), uses, turn, preference)
   step = Step { job: order[turn], unload, load }
 
   // The job loses none of its tools, since that would take a full rack of others that it needs too.
@@ -110,25 +142,31 @@ fn step_at(
 }
 
 // Chooses `count` tools to take out. Those that this turn's job needs sort first, so they stay.
-fn needed_last(
+fn first_to_go(
   rack: [Text],
   count: Size,
   uses: Timetable,
   turn: Size,
-  wanted: Set<Text>,
+  preference: Preference,
 ) -> List<Text> {
   proved require has_no_repeats(rack) and count <= rack.size
   claim result.size == count and has_no_repeats(result)
   claim every out in result { rack.has(out) }
   claim every out in result {
     every tool in rack {
-      result.has(tool) or uses.next_use(tool, turn) <= uses.next_use(out, turn)
+      result.has(tool) or preference.rank(tool, uses, turn) <= preference.rank(out, uses, turn)
     }
   }
 
   if count == 0 { return [] }
-  soonest_first = rack.sorted_by(tool => (uses.next_use(tool, turn), not wanted.has(tool)))
-  copy soonest_first[rack.size - count..]
+  kept_first = rack.sorted_by(tool => preference.rank(tool, uses, turn))
+  copy kept_first[rack.size - count..]
+}
+
+// The tools with the highest ranks are taken out.
+fn Preference.rank(self, tool: Text, uses: Timetable, turn: Size) -> (Bool, Size, Bool) {
+  (next_use, is_unwanted) = (uses.next_use(tool, turn), not @wanted.has(tool))
+  (@comes_first and is_unwanted and next_use > turn, next_use, is_unwanted)
 }
 
 fn without(tools: [Text], unwanted: [Text]) -> List<Text> {

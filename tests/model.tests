@@ -180,6 +180,27 @@ pub fn best_outcome(
   outcomes.min_by(outcome => (outcome.swaps, -outcome.wanted_left)) else panic("every job fits")
 }
 
+// Takes out a wanted tool only when nothing else can go, whatever that costs. Of those that may go,
+// it takes the one that's needed last.
+pub fn outcome_of_unwanted_first(needs: [Tools], places: Size, wanted: Tools) -> Outcome {
+  var held = 0, swaps = 0
+  for turn, needed in needs {
+    held |= needed
+    while size_of(held) > places {
+      loose = held & ~needed
+      may_go = if loose & ~wanted == 0 { loose } else { loose & ~wanted }
+      out = [1, 2, 4, 8, 16, 32].filter(tool => may_go & tool != 0).max_by(tool => {
+        needs[turn..].find_where(later => later & tool != 0) else needs.size
+      }) else panic("every job fits")
+
+      held &= ~out
+      swaps += 1
+    }
+  }
+
+  Outcome { swaps, wanted_left: size_of(held & wanted) }
+}
+
 pub fn fewest_swaps_in_any_order(
   needs: [Tools],
   places: Size,

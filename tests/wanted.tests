@@ -1,4 +1,5 @@
 import rack { NoRoom, Options, Rack, TooManyTools }
+import random
 import ./model { Outcome, Tools, job_of, jobs_of, names_of, rack_of, told }
 
 type SomeJobs = List<Tools> where it.size <= 8
@@ -84,6 +85,29 @@ test "a wanted tool goes if sparing it would cost a swap" {
   expect plan.swaps == 1
 }
 
+test "an unwanted tool goes first even if it's needed sooner, when that costs nothing" {
+  jobs = [job_of("A", "blue"), job_of("B", "white"), job_of("C", "red")]
+  plan = rack.plan_from(rack_of("white red"), jobs, 2, as_listed, wanted: ["red"])
+  expect told(jobs, plan.steps)
+    == ["-white@0 +blue@0 A: blue@0", "-blue@0 +white@0 B: white@0", "C: red@1"]
+}
+
+test "a wanted tool that a job will bring back goes, if that saves another" {
+  jobs = [job_of("A", "blue"), job_of("B", "white"), job_of("C", "red")]
+  plan = rack.plan_from(rack_of("white red"), jobs, 2, as_listed, wanted: ["red", "blue"])
+  expect told(jobs, plan.steps)
+    == ["-red@1 +blue@1 A: blue@1", "B: white@0", "-white@0 +red@0 C: red@0"]
+}
+
+test "where two tools are needed by the same job, the wanted one stays" {
+  // Gold has to go for A, or there would be a swap more.
+  jobs = [job_of("A", "blue pink"), job_of("B", "white"), job_of("C", "red green")]
+  (stays, goes) = each(("red", "green"), ("green", "red"))
+  start = rack_of("white red green gold")
+  plan = rack.plan_from(start, jobs, 4, as_listed, wanted: ["gold", stays])
+  expect plan.steps[0].unload == [goes, "gold"] and plan.swaps == 3
+}
+
 test "a refusal is the same with a list" {
   jobs = jobs_of("ab abc")
   expect rack.plan(jobs, 2, wanted: ["a", "z"]) fails TooManyTools(found)
@@ -121,4 +145,25 @@ test "the list changes no order or count, and as many wanted tools are left as c
     expect rack.plan_from(start, jobs, places, options, ignored + names.reversed() + names) == plan
     expect rack.plan_from(start, jobs, places, options, ignored) == plain
   }
+}
+
+test "if unwanted tools can always go first at no cost, they do" {
+  var rng = random.new(each(0..10)), free_days = 0
+  for _ in 0..200 {
+    needs = List.filled_by(5, _ => Tools((1 << rng.below(6)) | (1 << rng.below(6))))
+    wanted = Tools(rng.below(64))
+    best = model.best_outcome(needs, 3, 0, 0, wanted)
+    if model.outcome_of_unwanted_first(needs, 3, wanted) != best { continue }
+
+    free_days += 1
+    (jobs, names) = (model.jobs_needing(needs), names_of(wanted))
+    var held = List<Text>()
+    for step in rack.plan(jobs, 3, as_listed, names).steps {
+      held = held.filter(tool => not step.unload.has(tool)) + step.load
+      expect not step.unload.any(tool => names.has(tool))
+        or held.all(tool => names.has(tool) or jobs[step.job].tools.has(tool))
+    }
+  }
+
+  expect free_days >= 50
 }
