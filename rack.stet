@@ -203,6 +203,11 @@ pub fn plan_from(
     if succeeds and rules.is_allowed(rival, start, jobs, places) { result.stands_up_to(rival) }
   }
 
+  // The order and the counts are worked out without the wanted tools.
+  claim if succeeds {
+    result.scores_like(plan_around_pins(start, jobs, places, options))
+  }
+
   claim if succeeds and options.effort == 0 { rules.is_as_listed(result.steps) }
   claim terminates
   claim never panics except [workshop.too_large_for_memory]
@@ -222,7 +227,7 @@ pub fn plan_from(
     fail NoRoom { places, jobs: misfits }
   }
 
-  found = plan_around_pins(start, jobs, places, options, wanted)
+  found = spare_wanted(plan_around_pins(start, jobs, places, options), start, jobs, places, wanted)
   spec planned = found
   (steps, final_rack) = placing.assign_places(take found.steps, start, jobs, places)
   proof runs.places_change_nothing(steps, planned.steps, start.held(), jobs, places)
@@ -230,14 +235,25 @@ pub fn plan_from(
   Plan { steps, swaps: found.swaps, lower_bound: found.lower_bound, final_rack }
 }
 
-// Plans the swaps in the places that aren't pinned.
-fn plan_around_pins(
+// A list of wanted tools changes neither the order of the jobs, nor the swaps, nor the lower bound.
+pub proof fn wanted_changes_no_order(
   start: Rack,
   jobs: [Job],
   places: Size,
   options: Options,
   wanted: [Text],
-) -> Plan {
+) {
+  claim if plan_from(start, jobs, places, options, wanted) returns sparing {
+    if plan_from(start, jobs, places, options) returns plain { sparing.scores_like(plain) }
+  }
+
+  claim if plan(jobs, places, options, wanted) returns sparing {
+    if plan(jobs, places, options) returns plain { sparing.scores_like(plain) }
+  }
+}
+
+// Plans the swaps in the places that aren't pinned.
+fn plan_around_pins(start: Rack, jobs: [Job], places: Size, options: Options) -> Plan {
   proved require start.is_possible(places) and every job in jobs { job.fits(start.pinned, places) }
   claim rules.is_allowed(result.steps, start, jobs, places)
   claim rules.changes_only_as_needed(result.steps, start.held(), jobs, places)
@@ -266,7 +282,7 @@ fn plan_around_pins(
     pins.fits_in_rest(job.tools, jobs[index], start.pinned)
   }
 
-  found = spare_wanted(plan_swaps(held, rest, free, options), held, rest, free, wanted)
+  found = plan_swaps(held, rest, free, options)
   proof pins.works_in_whole(found.steps, problem, start, jobs, places)
   prove every rival: List<Step> {
     if rules.is_allowed(rival, start, jobs, places) { found.stands_up_to(rival) }
@@ -278,15 +294,37 @@ fn plan_around_pins(
 }
 
 // Chooses again which tools to take out. The order is settled by now, so the list can't sway it.
-fn spare_wanted(
-  take found: Plan,
-  start: [Text],
-  jobs: [Job],
-  places: Size,
-  wanted: [Text],
-) -> Plan {
+fn spare_wanted(take found: Plan, start: Rack, jobs: [Job], places: Size, wanted: [Text]) -> Plan {
+  proved require start.is_possible(places) and every job in jobs { job.fits(start.pinned, places) }
+  proved require rules.is_allowed(found.steps, start, jobs, places)
+  proved require rules.changes_only_as_needed(found.steps, start.held(), jobs, places)
+  proved require found.swaps == rules.swaps_in(found.steps)
+  proved require every rival: List<Step> {
+    if rules.is_allowed(rival, start, jobs, places) { found.stands_up_to(rival) }
+  }
+
+  claim rules.is_allowed(result.steps, start, jobs, places)
+  claim rules.changes_only_as_needed(result.steps, start.held(), jobs, places)
+  claim result.swaps == rules.swaps_in(result.steps) and result.scores_like(found)
+  claim if wanted.size == 0 { identical(result, found) }
+  claim never panics
+
   if wanted.is_empty() { return found }
-  steps = swapping.steps_for(start, jobs, found.order(), places, Set.of(wanted))
+
+  held = pinning.unpinned_tools(start)
+  proof pigeonhole_in_range(start.tools.keys(), place => place, 0, places)
+  free: Size = places - rules.different_tools(start.pinned).size
+  rest = pinning.unpinned_jobs(jobs, start.pinned)
+  spec problem = pins.Rest { start: held, jobs: rest, places: free }
+
+  prove every index, job in rest { job.places_needed() <= free } by {
+    pins.fits_in_rest(job.tools, jobs[index], start.pinned)
+  }
+
+  steps = swapping.steps_for(held, rest, found.order(), free, Set.of(wanted))
+  proof pins.works_in_rest(found.steps, problem, start, jobs, places)
+  proof pins.works_in_whole(steps, problem, start, jobs, places)
+  prove found.stands_up_to(steps)
   Plan { ..found, steps }
 }
 
@@ -356,6 +394,13 @@ spec fn Plan.stands_up_to(self, rival: [Step]) -> Bool {
       @swaps <= rules.swaps_in(rival)
         and (rules.is_as_listed(@steps) or @swaps < rules.swaps_in(rival))
     }
+}
+
+// The two plans have the same order, swaps and lower bound.
+spec fn Plan.scores_like(self, other: Plan) -> Bool {
+  @steps.map(step => step.job) == other.steps.map(step => step.job)
+    and @swaps == other.swaps
+    and @lower_bound == other.lower_bound
 }
 
 // The list has each job that doesn't fit, with its name and its number of tools, and no others.

@@ -63,7 +63,11 @@ data Preference { wanted: Set<Text>, comes_first: Bool }
 // Some steps, and the tools that they leave in the rack.
 data Course { steps: List<Step>, rack: List<Text> }
 
-fn Course.swaps(self) -> i128 { @steps.sum(step => i128(step.unload.size)) }
+fn Course.swaps(self) -> i128 {
+  claim result == swaps_in(@steps)
+
+  @steps.sum(step => i128(step.unload.size))
+}
 
 fn Course.left(self, wanted: Set<Text>) -> Size { @rack.count(tool => wanted.has(tool)) }
 
@@ -77,11 +81,18 @@ fn course_for(
 ) -> Course {
   proved require every job in order { job < jobs.size and jobs[job].places_needed() <= places }
   proved require has_no_repeats(start) and start.size <= places and uses.is_for(jobs, order)
+  claim follows(result.steps, order) and all_work(result.steps, start, jobs, places)
+  claim rules.changes_only_as_needed(result.steps, start, jobs, places)
+  claim every step in result.steps { step.unload.size <= jobs[step.job].tools.size }
+  claim preference.comes_first or all_keep_soonest(result.steps, start, jobs, order, places)
+  claim result.rack == rack_after(start, result.steps)
+  claim never panics
 
   var steps = List<Step>(), rack = copy start
   for turn in 0..order.size {
     invariant steps.size == turn and every earlier, step in steps { step.job == order[earlier] }
     invariant rack == rack_after(start, steps) and has_no_repeats(rack) and rack.size <= places
+    invariant rules.changes_only_as_needed(steps, start, jobs, places)
 
     // This is all that `stays_ahead` needs to know about how the steps were chosen.
     invariant all_work(steps, start, jobs, places)
@@ -111,6 +122,8 @@ fn step_at(
   claim result.job == order[turn] and result.works_on(rack, jobs, places)
   claim has_no_repeats(result.applied_to(rack))
   claim result.unload.size <= jobs[order[turn]].tools.size
+  claim every tool in result.load { jobs[order[turn]].tools.has(tool) }
+  claim result.unload.size == 0 or result.applied_to(rack).size == places
   claim preference.comes_first or keeps_soonest(result, rack, turn, jobs, order, places)
 
   needed = Set.of(jobs[order[turn]].tools).keys()
