@@ -114,6 +114,9 @@ pub fn plan(jobs: [Job], places: Size, options: Options = Options {}, wanted: [T
 
   claim if succeeds { 0 <= result.lower_bound <= result.swaps }
 
+  // A wanted tool only goes if each unwanted one that stays is needed before it.
+  claim if succeeds { result.spares(wanted, Rack {}, jobs) }
+
   // With no effort, the jobs stay as they're listed. With any effort, the search comes to an end.
   claim if succeeds and options.effort == 0 { rules.is_as_listed(result.steps) }
 
@@ -203,6 +206,9 @@ pub fn plan_from(
     if succeeds and rules.is_allowed(rival, start, jobs, places) { result.stands_up_to(rival) }
   }
 
+  // A wanted tool only goes if each unwanted one that stays is pinned, or is needed before it.
+  claim if succeeds { result.spares(wanted, start, jobs) }
+
   // The order and the counts are worked out without the wanted tools.
   claim if succeeds {
     result.scores_like(plan_around_pins(start, jobs, places, options))
@@ -231,6 +237,7 @@ pub fn plan_from(
   spec planned = found
   (steps, final_rack) = placing.assign_places(take found.steps, start, jobs, places)
   proof runs.places_change_nothing(steps, planned.steps, start.held(), jobs, places)
+  proof runs.places_change_no_rack(steps, planned.steps, start.held())
   proof pins.all_stay_in_place(steps, final_rack, start, jobs, places)
   Plan { steps, swaps: found.swaps, lower_bound: found.lower_bound, final_rack }
 }
@@ -306,6 +313,7 @@ fn spare_wanted(take found: Plan, start: Rack, jobs: [Job], places: Size, wanted
   claim rules.is_allowed(result.steps, start, jobs, places)
   claim rules.changes_only_as_needed(result.steps, start.held(), jobs, places)
   claim result.swaps == rules.swaps_in(result.steps) and result.scores_like(found)
+  claim result.spares(wanted, start, jobs)
   claim if wanted.size == 0 { identical(result, found) }
   claim never panics
 
@@ -321,9 +329,10 @@ fn spare_wanted(take found: Plan, start: Rack, jobs: [Job], places: Size, wanted
     pins.fits_in_rest(job.tools, jobs[index], start.pinned)
   }
 
-  steps = swapping.steps_for(held, rest, found.order(), free, Set.of(wanted))
+  steps = swapping.steps_for(held, rest, found.order(), free, wanted)
   proof pins.works_in_rest(found.steps, problem, start, jobs, places)
   proof pins.works_in_whole(steps, problem, start, jobs, places)
+  proof pins.spares_in_whole(steps, found.order(), wanted, problem, start, jobs, places)
   prove found.stands_up_to(steps)
   Plan { ..found, steps }
 }
@@ -394,6 +403,11 @@ spec fn Plan.stands_up_to(self, rival: [Step]) -> Bool {
       @swaps <= rules.swaps_in(rival)
         and (rules.is_as_listed(@steps) or @swaps < rules.swaps_in(rival))
     }
+}
+
+spec fn Plan.spares(self, wanted: [Text], start: Rack, jobs: [Job]) -> Bool {
+  order = @steps.map(step => step.job)
+  rules.all_spare_wanted(@steps, start.held(), wanted, start.pinned, jobs, order)
 }
 
 // The two plans have the same order, swaps and lower bound.

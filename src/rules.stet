@@ -123,6 +123,21 @@ pub spec fn is_needed_in(tool: Text, from: Int, to: Int, jobs: [Job], order: [Si
   any turn in from..to { is_needed(tool, turn, jobs, order) }
 }
 
+// From this turn on, some job needs the tool before any needs the other.
+pub spec fn is_needed_before(
+  tool: Text,
+  other: Text,
+  from: Int,
+  jobs: [Job],
+  order: [Size],
+) -> Bool {
+  opaque
+
+  any turn in from..order.size {
+    is_needed(tool, turn, jobs, order) and not is_needed_in(other, from, turn + 1, jobs, order)
+  }
+}
+
 pub spec fn follows(steps: [Step], order: [Size]) -> Bool {
   steps.size == order.size and every turn, step in steps { step.job == order[turn] }
 }
@@ -150,6 +165,37 @@ pub spec fn keeps_pins(steps: [Step], pinned: [Text]) -> Bool {
 // The steps are workable from this rack, and take out no pinned tool. Their places don't matter.
 pub spec fn is_allowed(steps: [Step], start: Rack, jobs: [Job], places: Int) -> Bool {
   is_workable(steps, start.held(), jobs, places) and keeps_pins(steps, start.pinned)
+}
+
+// If the step takes out a wanted tool, each tool that it leaves in is wanted too, or is pinned, or
+// is needed before the one that's taken out.
+pub spec fn Step.spares_wanted(
+  self,
+  rack: [Text],
+  turn: Int,
+  wanted: [Text],
+  pinned: [Text],
+  jobs: [Job],
+  order: [Size],
+) -> Bool {
+  every out in @unload {
+    not wanted.has(out) or every tool in @applied_to(rack) {
+      wanted.has(tool) or pinned.has(tool) or is_needed_before(tool, out, turn, jobs, order)
+    }
+  }
+}
+
+pub spec fn all_spare_wanted(
+  steps: [Step],
+  start: [Text],
+  wanted: [Text],
+  pinned: [Text],
+  jobs: [Job],
+  order: [Size],
+) -> Bool {
+  every turn, step in steps {
+    step.spares_wanted(rack_after(start, steps[..turn]), turn, wanted, pinned, jobs, order)
+  }
 }
 
 // What a place holds after these steps, for someone who goes by the places that they give.

@@ -16,7 +16,7 @@ pub fn steps_for(
   jobs: [Job],
   order: [Size],
   places: Size,
-  wanted: Set<Text> = Set(),
+  wanted: [Text] = [],
 ) -> List<Step> {
   proved require every job in order { job < jobs.size and jobs[job].places_needed() <= places }
   proved require has_no_repeats(start) and start.size <= places
@@ -30,10 +30,15 @@ pub fn steps_for(
     }
   }
 
+  claim rules.all_spare_wanted(result, start, wanted, [], jobs, order)
   claim never panics
 
   uses = Timetable.new(jobs, order)
-  soonest = course_for(start, jobs, order, places, uses, Preference { wanted, comes_first: false })
+  wanted_set = Set.of(wanted)
+  soonest = course_for(start, jobs, order, places, uses, Preference {
+    wanted: wanted_set,
+    comes_first: false,
+  })
 
   // These steps make only the swaps that are forced, and every rival has to make those too.
   proof stays_ahead(soonest.steps, order.size, order.size, [], start, jobs, order, places)
@@ -51,8 +56,13 @@ pub fn steps_for(
 
   // Always taking out the unwanted tools first is preferred, but it can cost swaps. It can even
   // lose a wanted tool that no job needs again, by holding on to one that a job would bring back.
-  sparing = course_for(start, jobs, order, places, uses, Preference { wanted, comes_first: true })
-  is_as_good = sparing.swaps() == soonest.swaps() and sparing.left(wanted) >= soonest.left(wanted)
+  sparing = course_for(start, jobs, order, places, uses, Preference {
+    wanted: wanted_set,
+    comes_first: true,
+  })
+
+  is_as_good =
+    sparing.swaps() == soonest.swaps() and sparing.left(wanted_set) >= soonest.left(wanted_set)
   if is_as_good { take sparing.steps } else { take soonest.steps }
 }
 
@@ -85,6 +95,7 @@ fn course_for(
   claim rules.changes_only_as_needed(result.steps, start, jobs, places)
   claim every step in result.steps { step.unload.size <= jobs[step.job].tools.size }
   claim preference.comes_first or all_keep_soonest(result.steps, start, jobs, order, places)
+  claim rules.all_spare_wanted(result.steps, start, preference.wanted.keys(), [], jobs, order)
   claim result.rack == rack_after(start, result.steps)
   claim never panics
 
@@ -93,6 +104,7 @@ fn course_for(
     invariant steps.size == turn and every earlier, step in steps { step.job == order[earlier] }
     invariant rack == rack_after(start, steps) and has_no_repeats(rack) and rack.size <= places
     invariant rules.changes_only_as_needed(steps, start, jobs, places)
+    invariant rules.all_spare_wanted(steps, start, preference.wanted.keys(), [], jobs, order)
 
     // This is all that `stays_ahead` needs to know about how the steps were chosen.
     invariant all_work(steps, start, jobs, places)
@@ -124,6 +136,7 @@ fn step_at(
   claim result.unload.size <= jobs[order[turn]].tools.size
   claim every tool in result.load { jobs[order[turn]].tools.has(tool) }
   claim result.unload.size == 0 or result.applied_to(rack).size == places
+  claim result.spares_wanted(rack, turn, preference.wanted.keys(), [], jobs, order)
   claim preference.comes_first or keeps_soonest(result, rack, turn, jobs, order, places)
 
   needed = Set.of(jobs[order[turn]].tools).keys()
@@ -148,6 +161,19 @@ fn step_at(
 
         pigeonhole(step.applied_to(rack) + [out], tool => tool, needed)
       }
+    }
+
+    prove every out in step.unload {
+      every tool in step.applied_to(rack) {
+        if preference.wanted.keys().has(out) and not preference.wanted.keys().has(tool) {
+          rules.is_needed_before(tool, out, turn, jobs, order)
+        }
+      }
+    } by {
+      timetable.next_use_is_first(uses, tool, turn, jobs, order)
+      timetable.next_use_is_first(uses, out, turn, jobs, order)
+      prove uses.next_use(tool, turn) < uses.next_use(out, turn)
+      prove not is_needed_in(out, turn, uses.next_use(tool, turn) + 1, jobs, order)
     }
   }
 

@@ -70,6 +70,68 @@ pub proof fn works_in_whole(steps: [Step], rest: Rest, start: Rack, jobs: [Job],
   }
 }
 
+// Steps that spare the wanted tools in the rest of the rack spare them in the whole of it.
+pub proof fn spares_in_whole(
+  steps: [Step],
+  order: [Size],
+  wanted: [Text],
+  rest: Rest,
+  start: Rack,
+  jobs: [Job],
+  places: Int,
+) {
+  require rest.is_of(start, jobs, places), keeps_pins(steps, start.pinned)
+  require rules.all_spare_wanted(steps, rest.start, wanted, [], rest.jobs, order)
+  claim rules.all_spare_wanted(steps, start.held(), wanted, start.pinned, jobs, order)
+
+  prove every turn, step in steps {
+    step.spares_wanted(
+      rack_after(start.held(), steps[..turn]),
+      turn,
+      wanted,
+      start.pinned,
+      jobs,
+      order,
+    )
+  } by {
+    racks_differ_by_pins(steps, turn + 1, rest, start, jobs, places)
+    runs.one_turn(start.held(), steps, turn)
+    runs.one_turn(rest.start, steps, turn)
+    prove step.spares_wanted(
+      rack_after(rest.start, steps[..turn]),
+      turn,
+      wanted,
+      [],
+      rest.jobs,
+      order,
+    )
+    prove every out in step.unload {
+      every tool in rack_after(rest.start, steps[..turn + 1]) {
+        if rules.is_needed_before(tool, out, turn, rest.jobs, order) {
+          rules.is_needed_before(tool, out, turn, jobs, order)
+        }
+      }
+    } by {
+      needed_before_in_whole(tool, out, turn, order, rest, start, jobs, places)
+    }
+  }
+}
+
+proof fn needed_before_in_whole(
+  tool: Text,
+  out: Text,
+  from: Int,
+  order: [Size],
+  rest: Rest,
+  start: Rack,
+  jobs: [Job],
+  places: Int,
+) {
+  require rest.is_of(start, jobs, places), not start.pinned.has(out)
+  require rules.is_needed_before(tool, out, from, rest.jobs, order)
+  claim rules.is_needed_before(tool, out, from, jobs, order)
+}
+
 proof fn gains_no_pins(steps: [Step], done: Int, start: [Text], pinned: [Text]) {
   require 0 <= done <= steps.size, every tool in start { not pinned.has(tool) }
   require every step in steps {

@@ -54,6 +54,14 @@ pub proof fn one_turn(start: [Text], steps: [Step], turn: Int) {
   claim swaps_in(steps[..turn + 1]) == swaps_in(steps[..turn]) + steps[turn].unload.size
 }
 
+// Filling in the places changes no rack.
+pub proof fn places_change_no_rack(steps: [Step], planned: [Step], start: [Text]) {
+  require rules.have_same_changes(steps, planned)
+  claim every done in 0..=steps.size {
+    rack_after(start, steps[..done]) == rack_after(start, planned[..done])
+  }
+}
+
 // Filling in the places changes nothing else about a plan.
 pub proof fn places_change_nothing(
   steps: [Step],
