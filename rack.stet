@@ -117,6 +117,13 @@ pub fn plan(jobs: [Job], places: Size, options: Options = Options {}, wanted: [T
   // A wanted tool only goes if each unwanted one that stays is needed before it.
   claim if succeeds { result.spares(wanted, Rack {}, jobs) }
 
+  // No way to do the jobs in this order, with as few swaps, ends with more of the wanted tools.
+  claim every rival: List<Step> {
+    if succeeds and rules.is_workable(rival, [], jobs, places) {
+      result.leaves_as_many(rival, Rack {}, wanted)
+    }
+  }
+
   // With no effort, the jobs stay as they're listed. With any effort, the search comes to an end.
   claim if succeeds and options.effort == 0 { rules.is_as_listed(result.steps) }
 
@@ -208,6 +215,13 @@ pub fn plan_from(
 
   // A wanted tool only goes if each unwanted one that stays is pinned, or is needed before it.
   claim if succeeds { result.spares(wanted, start, jobs) }
+
+  // No way to do the jobs in this order, with as few swaps, ends with more of the wanted tools.
+  claim every rival: List<Step> {
+    if succeeds and rules.is_allowed(rival, start, jobs, places) {
+      result.leaves_as_many(rival, start, wanted)
+    }
+  }
 
   // The order and the counts are worked out without the wanted tools.
   claim if succeeds {
@@ -314,6 +328,10 @@ fn spare_wanted(take found: Plan, start: Rack, jobs: [Job], places: Size, wanted
   claim rules.changes_only_as_needed(result.steps, start.held(), jobs, places)
   claim result.swaps == rules.swaps_in(result.steps) and result.scores_like(found)
   claim result.spares(wanted, start, jobs)
+  claim every rival: List<Step> {
+    if rules.is_allowed(rival, start, jobs, places) { result.leaves_as_many(rival, start, wanted) }
+  }
+
   claim if wanted.size == 0 { identical(result, found) }
   claim never panics
 
@@ -334,6 +352,15 @@ fn spare_wanted(take found: Plan, start: Rack, jobs: [Job], places: Size, wanted
   proof pins.works_in_whole(steps, problem, start, jobs, places)
   proof pins.spares_in_whole(steps, found.order(), wanted, problem, start, jobs, places)
   prove found.stands_up_to(steps)
+  prove every rival: List<Step> {
+    if rules.is_allowed(rival, start, jobs, places) and rules.follows(rival, found.order()) {
+      rules.leaves_as_many(steps, rival, start.held(), wanted)
+    }
+  } by {
+    pins.works_in_rest(rival, problem, start, jobs, places)
+    pins.leaves_as_many_in_whole(steps, rival, wanted, problem, start, jobs, places)
+  }
+
   Plan { ..found, steps }
 }
 
@@ -408,6 +435,12 @@ spec fn Plan.stands_up_to(self, rival: [Step]) -> Bool {
 spec fn Plan.spares(self, wanted: [Text], start: Rack, jobs: [Job]) -> Bool {
   order = @steps.map(step => step.job)
   rules.all_spare_wanted(@steps, start.held(), wanted, start.pinned, jobs, order)
+}
+
+spec fn Plan.leaves_as_many(self, rival: [Step], start: Rack, wanted: [Text]) -> Bool {
+  if rules.follows(rival, @steps.map(step => step.job)) {
+    rules.leaves_as_many(@steps, rival, start.held(), wanted)
+  }
 }
 
 // The two plans have the same order, swaps and lower bound.

@@ -198,6 +198,18 @@ pub spec fn all_spare_wanted(
   }
 }
 
+pub spec fn wanted_left(steps: [Step], start: [Text], wanted: [Text]) -> Int {
+  rack_after(start, steps).count(tool => wanted.has(tool))
+}
+
+// If the steps take anything out, the rival has more swaps, or else leaves no more wanted tools.
+// Otherwise there could be empty places, which a rival might fill with tools that no job needs.
+pub spec fn leaves_as_many(steps: [Step], rival: [Step], start: [Text], wanted: [Text]) -> Bool {
+  swaps_in(steps) == 0
+    or swaps_in(rival) > swaps_in(steps)
+    or wanted_left(rival, start, wanted) <= wanted_left(steps, start, wanted)
+}
+
 // What a place holds after these steps, for someone who goes by the places that they give.
 pub spec fn tool_at(place: Size, start: Rack, steps: [Step]) -> Text? {
   last = steps.last() else return start.tools.get(place)

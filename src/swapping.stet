@@ -2,7 +2,7 @@
 // if the rack is then too full, it keeps the tools that are needed soonest. Wanted tools are kept
 // too, where that costs no swap. The rack begins with the tools in `start`.
 
-part proofs/swapping
+part proofs/swapping, proofs/wanted
 
 import ./proofs/forced { forced_swaps }
 import ./proofs/runs
@@ -31,14 +31,17 @@ pub fn steps_for(
   }
 
   claim rules.all_spare_wanted(result, start, wanted, [], jobs, order)
+  claim every rival: List<Step> {
+    if follows(rival, order) and all_work(rival, start, jobs, places) {
+      rules.leaves_as_many(result, rival, start, wanted)
+    }
+  }
+
   claim never panics
 
+  // Keep the tools that are needed soonest, and only let the list break ties.
   uses = Timetable.new(jobs, order)
-  wanted_set = Set.of(wanted)
-  soonest = course_for(start, jobs, order, places, uses, Preference {
-    wanted: wanted_set,
-    comes_first: false,
-  })
+  soonest = course_for(start, jobs, order, places, uses, wanted, comes_first: false)
 
   // These steps make only the swaps that are forced, and every rival has to make those too.
   proof stays_ahead(soonest.steps, order.size, order.size, [], start, jobs, order, places)
@@ -47,22 +50,19 @@ pub fn steps_for(
   prove every rival: List<Step> {
     if follows(rival, order) and all_work(rival, start, jobs, places) {
       swaps_in(soonest.steps) <= swaps_in(rival)
+        and rules.leaves_as_many(soonest.steps, rival, start, wanted)
     }
   } by {
     forced.rival_pays(rival, order.size, start, jobs, order, places)
+    leaves_most(soonest.steps, rival, wanted, start, jobs, order, places)
   }
 
   if wanted.is_empty() { return take soonest.steps }
 
   // Always taking out the unwanted tools first is preferred, but it can cost swaps. It can even
   // lose a wanted tool that no job needs again, by holding on to one that a job would bring back.
-  sparing = course_for(start, jobs, order, places, uses, Preference {
-    wanted: wanted_set,
-    comes_first: true,
-  })
-
-  is_as_good =
-    sparing.swaps() == soonest.swaps() and sparing.left(wanted_set) >= soonest.left(wanted_set)
+  sparing = course_for(start, jobs, order, places, uses, wanted, comes_first: true)
+  is_as_good = sparing.swaps() == soonest.swaps() and sparing.wanted_left >= soonest.wanted_left
   if is_as_good { take sparing.steps } else { take soonest.steps }
 }
 
@@ -70,8 +70,8 @@ pub fn steps_for(
 // Otherwise it only breaks ties.
 data Preference { wanted: Set<Text>, comes_first: Bool }
 
-// Some steps, and the tools that they leave in the rack.
-data Course { steps: List<Step>, rack: List<Text> }
+// Some steps, and how many wanted tools they leave in the rack.
+data Course { steps: List<Step>, wanted_left: Size }
 
 fn Course.swaps(self) -> i128 {
   claim result == swaps_in(@steps)
@@ -79,43 +79,43 @@ fn Course.swaps(self) -> i128 {
   @steps.sum(step => i128(step.unload.size))
 }
 
-fn Course.left(self, wanted: Set<Text>) -> Size { @rack.count(tool => wanted.has(tool)) }
-
 fn course_for(
   start: [Text],
   jobs: [Job],
   order: [Size],
   places: Size,
   uses: Timetable,
-  preference: Preference,
+  wanted: [Text],
+  comes_first: Bool,
 ) -> Course {
   proved require every job in order { job < jobs.size and jobs[job].places_needed() <= places }
   proved require has_no_repeats(start) and start.size <= places and uses.is_for(jobs, order)
   claim follows(result.steps, order) and all_work(result.steps, start, jobs, places)
   claim rules.changes_only_as_needed(result.steps, start, jobs, places)
   claim every step in result.steps { step.unload.size <= jobs[step.job].tools.size }
-  claim preference.comes_first or all_keep_soonest(result.steps, start, jobs, order, places)
-  claim rules.all_spare_wanted(result.steps, start, preference.wanted.keys(), [], jobs, order)
-  claim result.rack == rack_after(start, result.steps)
+  claim comes_first or all_keep_soonest(result.steps, start, jobs, order, places)
+  claim rules.all_spare_wanted(result.steps, start, wanted, [], jobs, order)
+  claim result.wanted_left == rules.wanted_left(result.steps, start, wanted)
   claim never panics
 
+  preference = Preference { wanted: Set.of(wanted), comes_first }
   var steps = List<Step>(), rack = copy start
   for turn in 0..order.size {
     invariant steps.size == turn and every earlier, step in steps { step.job == order[earlier] }
     invariant rack == rack_after(start, steps) and has_no_repeats(rack) and rack.size <= places
     invariant rules.changes_only_as_needed(steps, start, jobs, places)
-    invariant rules.all_spare_wanted(steps, start, preference.wanted.keys(), [], jobs, order)
+    invariant rules.all_spare_wanted(steps, start, wanted, [], jobs, order)
 
     // This is all that `stays_ahead` needs to know about how the steps were chosen.
     invariant all_work(steps, start, jobs, places)
-      and (preference.comes_first or all_keep_soonest(steps, start, jobs, order, places))
+      and (comes_first or all_keep_soonest(steps, start, jobs, order, places))
 
     step = step_at(turn, rack, jobs, order, places, uses, preference)
     rack = without(rack, step.unload) + step.load
     steps.push(step)
   }
 
-  Course { steps, rack }
+  Course { steps, wanted_left: rack.count(tool => preference.wanted.has(tool)) }
 }
 
 fn step_at(

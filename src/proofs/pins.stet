@@ -132,6 +132,26 @@ proof fn needed_before_in_whole(
   claim rules.is_needed_before(tool, out, from, jobs, order)
 }
 
+// The pinned tools that are wanted count the same for the steps as for the rival.
+pub proof fn leaves_as_many_in_whole(
+  steps: [Step],
+  rival: [Step],
+  wanted: [Text],
+  rest: Rest,
+  start: Rack,
+  jobs: [Job],
+  places: Int,
+) {
+  require rest.is_of(start, jobs, places),
+    keeps_pins(steps, start.pinned),
+    keeps_pins(rival, start.pinned)
+  require rules.leaves_as_many(steps, rival, rest.start, wanted)
+  claim rules.leaves_as_many(steps, rival, start.held(), wanted)
+
+  racks_differ_by_pins(steps, steps.size, rest, start, jobs, places)
+  racks_differ_by_pins(rival, rival.size, rest, start, jobs, places)
+}
+
 proof fn gains_no_pins(steps: [Step], done: Int, start: [Text], pinned: [Text]) {
   require 0 <= done <= steps.size, every tool in start { not pinned.has(tool) }
   require every step in steps {

@@ -21,6 +21,7 @@ pub proof fn run_forces_swaps(
   require every tool in tools {
     rack_after(start, steps[..first + 1]).has(tool)
       or is_needed_in(tool, first, last + 1, jobs, order)
+      or rack_after(start, steps[..last + 1]).has(tool)
   }
 
   decreases last - first
