@@ -198,7 +198,14 @@ fn first_to_go(
   }
 
   if count == 0 { return [] }
-  kept_first = rack.sorted_by(tool => preference.rank(tool, uses, turn))
+
+  // With no wanted tools the two sorts agree, and the first is quicker on a large rack.
+  kept_first = if preference.wanted.is_empty() {
+    rack.sorted_by(tool => uses.next_use(tool, turn))
+  } else {
+    rack.sorted_by(tool => preference.rank(tool, uses, turn))
+  }
+
   copy kept_first[rack.size - count..]
 }
 
