@@ -109,21 +109,51 @@ Tuesday: 2 swaps
 | `tools` | none | A map from each place to its tool. A place that isn't in it is empty, and costs nothing. A plan's `final_rack` has them in the order of their places. |
 | `pinned` | none | Tools in the rack that are never taken out. Any job may use them. |
 
-Taking out a starting tool is a swap like any other, and one that no job needs stays until its place is wanted. The order, the swaps and the lower bound are all for this rack and these pins.
+Taking out a starting tool is a swap like any other, and one that no job needs stays until its place is needed. The order, the swaps and the lower bound are all for this rack and these pins.
 
 The call has two failures of its own, and never fails with `TooManyTools`:
 - `ImpossibleRack` comes first, even with no jobs. It has the `tool`, and a `fault` that's `:no_such_place`, `:in_two_places` or `:pinned_but_absent`.
 - `NoRoom` is for jobs whose tools, plus the pinned tools that they don't use, are more than the places. It's like `TooManyTools`, but each of its `jobs` also has `unused_pins`. It prints as `the rack holds 3 tools, but "Robin" needs 3 besides 1 pinned`.
 
+## Leaving tomorrow's tools in
+`plan` and `plan_from` both take a list of `wanted` tools after the options, and try to end with those in the rack.
+
+```stet
+import local/rack { Job, Rack }
+
+fn main() {
+  today = [Job { name: "Rose", tools: ["red", "pink"] }, Job { name: "Whale", tools: ["blue", "pink"] }]
+  tomorrow = [Job { name: "Frog", tools: ["green", "grey"] }]
+
+  start = Rack { tools: Map.of_pairs([(0, "white"), (1, "red"), (2, "green"), (3, "grey")]) }
+  first = rack.plan_from(start, today, 4, wanted: tomorrow.flat_map(job => job.tools))
+  Console.print("today: {first.swaps} swaps, leaving {first.final_rack.tools.values()}")
+
+  second = rack.plan_from(first.final_rack, tomorrow, 4)
+  Console.print("tomorrow: {second.swaps} swaps")
+}
+```
+```text
+today: 2 swaps, leaving ["pink", "blue", "green", "grey"]
+tomorrow: 0 swaps
+```
+
+- It's a wish, and not a pin. It never gets a rack or a job refused, and never changes the order of the jobs, `swaps` or `lower_bound`.
+- A step that has to make room takes out tools that aren't wanted, in preference to those that are. When nothing else can go, a wanted tool does, and that's a swap like any other.
+- **The list never costs a swap.** So a wanted tool can also go to keep an unwanted one that a later job needs sooner. That happens if always taking the unwanted ones first would cost a swap, or leave fewer wanted tools at the end. Either way, the rack ends with as many wanted tools as the fewest swaps allow. To keep a starting tool whatever it costs, pin it.
+- A wanted tool that isn't in the starting rack, and that no job needs, is ignored, and isn't put in.
+- The list's order and any repeats mean nothing. It may have more tools than there are places, and it may have pinned ones.
+- It holds for one call, and `final_rack` doesn't carry it on.
+
 ## What to expect
 With the default effort, a dozen jobs or so usually get a best order, and a lower bound that says so, from any starting rack. If each needs dozens of tools, the bound may not close even for ten. Longer lists get a good order, by simulated annealing. Their lower bound can be far below the best order's swaps, so a gap doesn't mean that a better order exists. From about a hundred jobs, more effort finds fewer swaps.
 
-There's no search if the effort is 0, or if your order never puts in a tool that it took out. The time then grows with the number of jobs times the places that are filled. With 20 places, 100,000 jobs took under 2 seconds, and with 5,000 places, 10,000 jobs took 7.
+There's no search if the effort is 0, or if your order never puts in a tool that it took out. The time then grows with the number of jobs times the places that are filled. With 20 places, 100,000 jobs took under 2 seconds, and with 5,000 places, 10,000 jobs took 7. A list of wanted tools makes that two to four times as long, and adds nothing to a search.
 
 A search has some setup that the effort doesn't limit, and that grows with the square of the number of jobs, times the number of different tools. With 1,000 tools and 20 places, 10,000 jobs took 2 or 3 seconds in all, and 50,000 took 2 minutes. With nearly 30,000 tools, 10,000 jobs took 2 minutes too.
 
 ## What's proved
-These hold for any jobs, rack and options. The claims are on `plan`, `plan_from` and `Plan.order` in rack.stet, and most of their terms are in src/rules.stet. A "way of doing the jobs" begins with the same rack as the plan, and takes out no pinned tool.
+These hold for any jobs, rack, options and wanted tools. The claims are on `plan`, `plan_from`, `Plan.order` and `wanted_changes_no_order` in rack.stet, and most of their terms are in src/rules.stet. A "way of doing the jobs" begins with the same rack as the plan, and takes out no pinned tool.
 - Every job is done exactly once and finds all its tools, and the rack never holds more than fit. No step takes out a tool that isn't there, or puts in one that is.
 - A tool is only put in just before a job that needs it. Tools are only taken out to make room, so a step that takes any out leaves the rack full.
 - Whoever follows the steps from the starting rack finds each tool in the place that the step gives, whether to take it out or to use it. Each new tool goes in the lowest empty place, and the rack has that place. `job_tools` has each of the job's tools once, in the order that it lists them.
@@ -133,6 +163,9 @@ These hold for any jobs, rack and options. The claims are on `plan`, `plan_from`
 - `swaps` is the number of tools that the steps take out, and no way of doing the jobs in that order has fewer.
 - No way of doing the jobs in your order has fewer swaps than the plan. The plan keeps your order unless it has fewer swaps than all of those ways.
 - No way of doing the jobs in any order has fewer swaps than `lower_bound`, which is between 0 and `swaps`.
+- The order, `swaps` and `lower_bound` are the same with a list of wanted tools as without it.
+- If a step takes out a wanted tool, each unwanted one that it leaves in is pinned, or is needed by this job or a later one before the wanted tool is.
+- If the plan takes anything out, no way of doing the jobs in its order, with as few swaps, ends with more of the wanted tools.
 - A starting rack is refused just when it has one of the three faults, whatever the jobs are. The failure gives a fault that it really has, with the tool at fault.
 - Otherwise the call fails just when some job's tools, plus the pinned tools that it doesn't use, are more than fit, and so never when there is a way to do the jobs. The failure gives the rack's size, and lists each such job once, in your order, with its name, its number of different tools and, in `NoRoom`, its number of unused pins. It lists no others.
 - With an effort of 0 the jobs keep your order, and with any effort the call comes to an end.
@@ -147,6 +180,8 @@ These hold for any jobs, rack and options. The claims are on `plan`, `plan_from`
 ## What's only tested
 - How good the order is, beyond being no worse than yours, and how close the lower bound comes. Short lists are compared with a model that tries every rack in every order.
 - That a step's new tools go in in the order that its job lists them, and that `final_rack` lists its tools by place.
+- That an unwanted tool goes first even though it's needed sooner, when always doing so costs nothing.
+- That the wanted list's order, its repeats, its pinned tools and its tools that never turn up change nothing.
 - That the same jobs, rack and options give the same plan.
 - That a long list is planned quickly when there's no search.
 - The wording of the failures' messages.

@@ -29,14 +29,14 @@ fn check(jobs: [Job], places: Size) {
 }
 
 // Starts from a full rack whose first places are pinned, and follows the plan place by place.
-fn check_from_rack(jobs: [Job], places: Size, pin_count: Size) {
+fn check_from_rack(jobs: [Job], places: Size, pin_count: Size, wanted: [Text] = []) {
   var row = List.filled_by(places, place => "tool {place}")
   start = Rack {
     tools: Map.of_pairs(List.filled_by(places, place => (place, row[place]))),
     pinned: row[..pin_count],
   }
 
-  plan = rack.plan_from(start, jobs, places)
+  plan = rack.plan_from(start, jobs, places, wanted: wanted)
   for step in plan.steps {
     if step.load_places != step.unload_places.sorted() { panic("the emptied places aren't filled") }
     for at, place in step.unload_places {
@@ -74,4 +74,8 @@ fn main() {
   check(random_jobs(10_000, 1000), 20)
   check_from_rack(random_jobs(10_000, 1000), 20, 3)
   check_from_rack(random_jobs(100, 200_000), 100_000, 99_900)
+
+  every_other = List.filled_by(500_000, half => "tool {half * 2}")
+  check_from_rack(random_jobs(10_000, 1000), 20, 3, every_other)
+  check_from_rack(random_jobs(100, 200_000), 100_000, 99_900, every_other)
 }
