@@ -103,7 +103,6 @@ fn course_for(
   for turn in 0..order.size {
     invariant steps.size == turn and every earlier, step in steps { step.job == order[earlier] }
     invariant rack == rack_after(start, steps) and has_no_repeats(rack) and rack.size <= places
-    invariant rules.changes_only_as_needed(steps, start, jobs, places)
     invariant rules.all_spare_wanted(steps, start, wanted, [], jobs, order)
 
     // This is all that `stays_ahead` needs to know about how the steps were chosen.

@@ -95,8 +95,6 @@ pub proof fn spares_in_whole(
     )
   } by {
     racks_differ_by_pins(steps, turn + 1, rest, start, jobs, places)
-    runs.one_turn(start.held(), steps, turn)
-    runs.one_turn(rest.start, steps, turn)
     prove step.spares_wanted(
       rack_after(rest.start, steps[..turn]),
       turn,

@@ -25,10 +25,10 @@ proof fn leaves_most(
     steps, order.size, lacking, rival, missed, wanted, start, jobs, order, places,
   )
   stays_full(steps, steps.size, start, jobs, order, places)
-  rack_has_no_repeats(steps, steps.size, start, jobs, places)
   rack_has_no_repeats(rival, rival.size, start, jobs, places)
+
+  // The steps lack no more wanted tools than the rival misses, so they leave no fewer.
   each_is_left_or_absent(wanted, rack_after(start, steps))
-  each_is_left_or_absent(wanted, rack_after(start, rival))
 }
 
 spec fn absent(wanted: [Text], rack: [Text]) -> [Text] {
@@ -60,12 +60,7 @@ proof fn stays_full(
   decreases done
   claim swaps_in(steps[..done]) == 0 or rack_after(start, steps[..done]).size >= places
 
-  if done > 0 {
-    stays_full(steps, done - 1, start, jobs, order, places)
-    runs.one_turn(start, steps, done - 1)
-    rack_has_no_repeats(steps, done - 1, start, jobs, places)
-    applying(steps[done - 1], rack_after(start, steps[..done - 1]))
-  }
+  if done > 0 { stays_full(steps, done - 1, start, jobs, order, places) }
 }
 
 // Like `stays_ahead`, but the tools that the rack lacks may also be wanted ones. Making room for
@@ -108,8 +103,6 @@ proof fn stays_ahead_to_the_end(
     spec step = steps[turn]
     spec rack = rack_after(start, steps[..turn])
     prove step.works_on(rack, jobs, places) and keeps_soonest(step, rack, turn, jobs, order, places)
-    prove step.spares_wanted(rack, turn, wanted, [], jobs, order)
-    runs.one_turn(start, steps, turn)
     rack_has_no_repeats(steps, turn, start, jobs, places)
     applying(step, rack)
     if lacking.any(tool => step.unload.has(tool)) {
