@@ -140,7 +140,7 @@ tomorrow: 0 swaps
 
 - It's a wish, and not a pin. It never gets a rack or a job refused, and never changes the order of the jobs, `swaps` or `lower_bound`.
 - A step that has to make room takes out tools that aren't wanted, in preference to those that are. When nothing else can go, a wanted tool does, and that's a swap like any other.
-- **The list never costs a swap.** So a wanted tool can also go to keep an unwanted one that a later job needs sooner. That happens if always taking the unwanted ones first would cost a swap, or leave fewer wanted tools at the end. Either way, the rack ends with as many wanted tools as the fewest swaps allow. To keep a starting tool whatever it costs, pin it.
+- **The list never costs a swap.** So a wanted tool can also go to keep an unwanted one that a later job needs sooner. That happens if always taking the unwanted ones first would cost a swap, or leave fewer wanted tools at the end. Either way, the rack ends with as many wanted tools as the fewest swaps allow in the plan's order. Another order might leave more. To keep a starting tool whatever it costs, pin it.
 - A wanted tool that isn't in the starting rack, and that no job needs, is ignored, and isn't put in.
 - The list's order and any repeats mean nothing. It may have more tools than there are places, and it may have pinned ones.
 - It holds for one call, and `final_rack` doesn't carry it on.
@@ -154,20 +154,31 @@ A search has some setup that the effort doesn't limit, and that grows with the s
 
 ## What's proved
 These hold for any jobs, rack, options and wanted tools. The claims are on `plan`, `plan_from`, `Plan.order` and `wanted_changes_no_order` in rack.stet, and most of their terms are in src/rules.stet. A "way of doing the jobs" begins with the same rack as the plan, and takes out no pinned tool.
+
+**The steps**
 - Every job is done exactly once and finds all its tools, and the rack never holds more than fit. No step takes out a tool that isn't there, or puts in one that is.
 - A tool is only put in just before a job that needs it. Tools are only taken out to make room, so a step that takes any out leaves the rack full.
 - Whoever follows the steps from the starting rack finds each tool in the place that the step gives, whether to take it out or to use it. Each new tool goes in the lowest empty place, and the rack has that place. `job_tools` has each of the job's tools once, in the order that it lists them.
 - A pinned tool is never taken out, and is in its first place after every step.
 - `final_rack` is the rack that the steps leave, with the same pins. The next call won't refuse it as impossible, given the same number of places.
 - `order()` is the order of the steps.
+
+**The swaps**
 - `swaps` is the number of tools that the steps take out, and no way of doing the jobs in that order has fewer.
-- No way of doing the jobs in your order has fewer swaps than the plan. The plan keeps your order unless it has fewer swaps than all of those ways.
+- No way of doing the jobs in your order has fewer swaps than the plan. The plan only changes your order if that saves a swap.
 - No way of doing the jobs in any order has fewer swaps than `lower_bound`, which is between 0 and `swaps`.
+
+**Wanted tools**
 - The order, `swaps` and `lower_bound` are the same with a list of wanted tools as without it.
-- If a step takes out a wanted tool, each unwanted one that it leaves in is pinned, or is needed by this job or a later one before the wanted tool is.
-- If the plan takes anything out, no way of doing the jobs in its order, with as few swaps, ends with more of the wanted tools.
+- A step only takes out a wanted tool if every unwanted one that stays is pinned, or is needed sooner.
+- For the plan's order, ending with more of the wanted tools would take more swaps. The exception is a plan with no swaps, which loses no tool, but doesn't fill spare places with wanted ones.
+
+**Refusals**
 - A starting rack is refused just when it has one of the three faults, whatever the jobs are. The failure gives a fault that it really has, with the tool at fault.
-- Otherwise the call fails just when some job's tools, plus the pinned tools that it doesn't use, are more than fit, and so never when there is a way to do the jobs. The failure gives the rack's size, and lists each such job once, in your order, with its name, its number of different tools and, in `NoRoom`, its number of unused pins. It lists no others.
+- Otherwise the call fails just when some job doesn't fit: its tools, plus the pinned tools that it doesn't use, are more than the places. So jobs that could be done are never refused.
+- That failure lists just the jobs that don't fit, once each and in your order. Its names and counts are right.
+
+**The call**
 - With an effort of 0 the jobs keep your order, and with any effort the call comes to an end.
 - The call can't panic, unless it runs out of memory. No index is out of range, no sum overflows, and nothing recurses.
 
