@@ -105,6 +105,13 @@ pub fn plan(jobs: [Job], places: Size, options: Options = Options {}, wanted: [T
     }
   }
 
+  // With any effort, it's no worse than the listed order would be without its repeats.
+  claim every rival: List<Step> {
+    if succeeds and options.effort > 0 and rules.skips_only_repeats(rival, [], jobs, places) {
+      result.swaps <= rules.swaps_in(rival)
+    }
+  }
+
   // No way to do the jobs, in any order, has fewer swaps than the lower bound.
   claim every rival: List<Step> {
     if succeeds and rules.is_workable(rival, [], jobs, places) {
@@ -211,6 +218,16 @@ pub fn plan_from(
   claim if succeeds { 0 <= result.lower_bound <= result.swaps }
   claim every rival: List<Step> {
     if succeeds and rules.is_allowed(rival, start, jobs, places) { result.stands_up_to(rival) }
+  }
+
+  // With any effort, the plan is no worse than the listed order would be without its repeats.
+  claim every rival: List<Step> {
+    if succeeds
+        and options.effort > 0
+        and rules.skips_only_repeats(rival, start.held(), jobs, places)
+        and rules.keeps_pins(rival, start.pinned) {
+      result.swaps <= rules.swaps_in(rival)
+    }
   }
 
   // A wanted tool only goes if each unwanted one that stays is pinned, or is needed before it.

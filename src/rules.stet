@@ -146,6 +146,29 @@ pub spec fn is_as_listed(steps: [Step]) -> Bool {
   every turn, step in steps { step.job == turn }
 }
 
+// The job at position `cover` needs all the tools of the one at position `job`.
+pub spec fn covers(cover: Int, job: Int, jobs: [Job]) -> Bool {
+  0 <= cover < jobs.size
+    and 0 <= job < jobs.size
+    and every tool in jobs[job].tools { jobs[cover].tools.has(tool) }
+}
+
+// Some one job that's listed before this one needs all its tools.
+pub spec fn is_repeat(job: Int, jobs: [Job]) -> Bool {
+  any earlier in 0..job { covers(earlier, job, jobs) }
+}
+
+// The steps work, and keep to the listed order, but they may leave out any of the repeats.
+pub spec fn skips_only_repeats(steps: [Step], start: [Text], jobs: [Job], places: Int) -> Bool {
+  all_work(steps, start, jobs, places)
+    and (every later in 0..steps.size {
+      every turn in 0..later { steps[turn].job < steps[later].job }
+    })
+    and every job in 0..jobs.size {
+      is_repeat(job, jobs) or any step in steps { step.job == job }
+    }
+}
+
 pub spec fn swaps_in(steps: [Step]) -> Int { steps.sum(step => step.unload.size) }
 
 pub spec fn Rack.held(self) -> [Text] { @tools.entry_list().map(entry => entry.value) }

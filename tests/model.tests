@@ -150,6 +150,17 @@ pub fn fewest_swaps_in_order(
   reached.map(((_, swaps)) => swaps).min() else panic("every job fits")
 }
 
+// Leaves out each job whose tools are all needed by some one job that's listed before it.
+pub fn without_repeats(jobs: [Job]) -> List<Job> {
+  var kept = List<Job>()
+  for at, job in jobs {
+    is_repeat = jobs[..at].any(earlier => job.tools.all(tool => earlier.tools.has(tool)))
+    if not is_repeat { kept.push(job) }
+  }
+
+  kept
+}
+
 pub data Outcome { swaps: Int, wanted_left: Int }
 
 // Tries every choice of tools to take out, when there's no room for a job's own. Returns the fewest

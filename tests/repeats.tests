@@ -1,6 +1,7 @@
 // A job is a repeat if some one job that's listed before it needs all its tools.
 
-import rack { Job, Options }
+import rack { Job, Options, Rack }
+import random
 import ./model { job_of }
 
 // Each hundred designs use 15 threads, and the next hundred use five new ones.
@@ -35,4 +36,38 @@ test "a repeat costs no swap, unless the effort is 0" {
 
   listed = rack.plan(jobs, 3, Options { effort: 0 })
   expect listed.order() == [0, 1, 2, 3] and listed.swaps == 4
+}
+
+// Lists some jobs again, each with all or some of its tools, anywhere after its first place.
+fn with_repeats(jobs: [Job], count: Size, seed: Int) -> List<Job> {
+  var rng = random.new(seed), longer = copy jobs
+  for _ in 0..count {
+    twin = rng.below(longer.size)
+    tools = longer[twin].tools
+    kept = if rng.below(2) == 0 { tools.size } else { rng.below(tools.size + 1) }
+    repeat = Job { name: "repeat", tools: rng.sample(tools, kept) }
+    longer.insert(rng.between(twin + 1, longer.size), repeat)
+  }
+
+  longer
+}
+
+test "from any rack, a plan is no worse than the listed order without its repeats" (seed: Int) {
+  // The tools fit in one word of a set, or else fill several.
+  for (tool_count, most, places) in [(8, 3, 5), (20, 6, 9), (150, 20, 30)] {
+    held = model.random_jobs(~seed, 1, tool_count, 0, places)[0].tools
+    start = Rack { ..model.scattered(held, places, seed), pinned: held.first_items(each(0, 2)) }
+
+    // The list is in a better order than a small effort would find.
+    drawn = model.random_jobs(seed, 14, tool_count, 0, most)
+    ordered = rack.plan_from(start, drawn, places, Options { effort: 20_000 }).order()
+    jobs = with_repeats(ordered.map(job => drawn[job]), 6, seed)
+
+    listed = rack.plan_from(start, model.without_repeats(jobs), places, Options { effort: 0 })
+    for effort in [1, 2, 1000] {
+      plan = rack.plan_from(start, jobs, places, Options { effort, seed })
+      expect model.follow(jobs, places, plan.steps, held) == plan.swaps
+      expect plan.swaps <= listed.swaps
+    }
+  }
 }
