@@ -18,7 +18,7 @@
 11. A pinned tool never leaves its place.
 12. A starting rack is refused, before any job is, if it has a tool in a place that doesn't exist, one tool in two places, or a pin on a tool that isn't in it. No other rack is refused.
 13. A list of wanted tools never gets a rack or a job refused, and never changes the order of the jobs.
-14. With no wanted tools, every answer is just as it was before there was such a list.
+14. With no wanted tools, the steps for any one order are just as they were before there was such a list.
 15. With any effort above 0, a plan has no more swaps than the listed order has without its repeats. A job is a repeat if some one job that's listed before it needs all its tools.
 
 ## Other rules

@@ -148,6 +148,8 @@ tomorrow: 0 swaps
 ## What to expect
 With the default effort, a dozen jobs or so usually get a best order, and a lower bound that says so, from any starting rack. If each needs dozens of tools, the bound may not close even for ten. Longer lists get a good order, by simulated annealing. Their lower bound can be far below the best order's swaps, so a gap doesn't mean that a better order exists. From about a hundred jobs, more effort finds fewer swaps.
 
+A job is a *repeat* if some one job that's listed before it needs all its tools. With any effort above 0, the plan has no more swaps than your order has with the repeats left out, so you can add reorders to the end of a well ordered list.
+
 There's no search if the effort is 0, or if your order never puts in a tool that it took out. The time then grows with the number of jobs times the places that are filled. With 20 places, 100,000 jobs took under 2 seconds, and with 5,000 places, 10,000 jobs took 7. A list of wanted tools makes that two to four times as long, and adds nothing to a search.
 
 A search has some setup that the effort doesn't limit, and that grows with the square of the number of jobs, times the number of different tools. With 1,000 tools and 20 places, 10,000 jobs took 2 or 3 seconds in all, and 50,000 took 2 minutes. With nearly 30,000 tools, 10,000 jobs took 2 minutes too.
@@ -166,6 +168,7 @@ These hold for any jobs, rack, options and wanted tools. The claims are on `plan
 **The swaps**
 - `swaps` is the number of tools that the steps take out, and no way of doing the jobs in that order has fewer.
 - No way of doing the jobs in your order has fewer swaps than the plan. The plan only changes your order if that saves a swap.
+- With an effort above 0, no way of doing the jobs in your order, with any or all of the repeats left out, has fewer swaps than the plan.
 - No way of doing the jobs in any order has fewer swaps than `lower_bound`, which is between 0 and `swaps`.
 
 **Wanted tools**
@@ -189,7 +192,7 @@ These hold for any jobs, rack, options and wanted tools. The claims are on `plan
 - The proofs take the claims of Stet's own libraries as given, such as those on sorting and random numbers.
 
 ## What's only tested
-- How good the order is, beyond being no worse than yours, and how close the lower bound comes. Short lists are compared with a model that tries every rack in every order.
+- How good the order is, beyond being no worse than yours without its repeats, and how close the lower bound comes. Short lists are compared with a model that tries every rack in every order.
 - That a step's new tools go in in the order that its job lists them, and that `final_rack` lists its tools by place.
 - That an unwanted tool goes first even though it's needed sooner, when always doing so costs nothing.
 - That the wanted list's order, its repeats, its pinned tools and its tools that never turn up change nothing.

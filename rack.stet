@@ -11,6 +11,7 @@ import ./src/pinning
 import ./src/placing
 import ./src/proofs/forced
 import ./src/proofs/pins
+import ./src/proofs/repeats
 import ./src/proofs/runs
 import ./src/rules
 import ./src/search
@@ -300,6 +301,14 @@ fn plan_around_pins(start: Rack, jobs: [Job], places: Size, options: Options) ->
     if rules.is_allowed(rival, start, jobs, places) { result.stands_up_to(rival) }
   }
 
+  claim every rival: List<Step> {
+    if options.effort > 0
+        and rules.skips_only_repeats(rival, start.held(), jobs, places)
+        and rules.keeps_pins(rival, start.pinned) {
+      result.swaps <= rules.swaps_in(rival)
+    }
+  }
+
   claim if options.effort == 0 { rules.is_as_listed(result.steps) }
   claim never panics except [workshop.too_large_for_memory]
   claim before workshop.too_large_for_memory() {
@@ -326,6 +335,15 @@ fn plan_around_pins(start: Rack, jobs: [Job], places: Size, options: Options) ->
     if rules.is_allowed(rival, start, jobs, places) { found.stands_up_to(rival) }
   } by {
     pins.works_in_rest(rival, problem, start, jobs, places)
+  }
+
+  prove every rival: List<Step> {
+    if rules.skips_only_repeats(rival, start.held(), jobs, places)
+        and rules.keeps_pins(rival, start.pinned) {
+      rules.skips_only_repeats(rival, held, rest, free)
+    }
+  } by {
+    pins.skips_only_repeats_in_rest(rival, problem, start, jobs, places)
   }
 
   found
@@ -392,6 +410,7 @@ fn plan_swaps(start: [Text], jobs: [Job], places: Size, options: Options) -> Pla
     if rules.is_workable(rival, start, jobs, places) { result.stands_up_to(rival) }
   }
 
+  claim if options.effort > 0 { repeats.cost_nothing(result.swaps, start, jobs, places) }
   claim if options.effort == 0 { rules.is_as_listed(result.steps) }
   claim never panics except [workshop.too_large_for_memory]
   claim before workshop.too_large_for_memory() {

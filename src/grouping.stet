@@ -3,6 +3,9 @@
 // leaders have to be ordered.
 
 import ./proofs/forced { forced_swaps }
+import ./proofs/repeats
+import ./rules { is_repeat }
+import ./tool_set
 import ./workshop { Workshop }
 
 pub type Groups {
@@ -23,13 +26,44 @@ pub fn Groups.new(shop: Workshop) -> Groups {
       leaders.has(leader) or leader == other and largest_first[at..].has(other)
     }
 
+    invariant every leader in leaders { not is_repeat(leader, shop.jobs) }
+
     match leaders.first_where(leader => shop.needs[leader].has_all(shop.needs[job])) {
       some(leader) => leader_of[job] = leader
-      none => leaders.push(job)
+      none => {
+        // An earlier job with all its tools would have been sorted first, and so has a leader.
+        prove every earlier in 0..job { not rules.covers(earlier, job, shop.jobs) } by {
+          if rules.covers(earlier, job, shop.jobs) {
+            covers_by_number(earlier, job, shop)
+            tool_set.subset_is_no_larger(shop.needs[job], shop.needs[earlier])
+            prove not largest_first[at..].has(earlier)
+            prove leaders.has(leader_of[earlier]) and covers(leader_of[earlier], job, shop)
+          }
+        }
+
+        leaders.push(job)
+      }
     }
   }
 
   Groups { leaders, leader_of }
+}
+
+// No leader is a repeat, so this order is no worse than the listed one without its repeats.
+pub fn Groups.leaders_as_listed(self, shop: Workshop) -> List<Size> {
+  proved require @are_for(shop) and shop.all_fit()
+  claim is_permutation(result, @leaders)
+  claim repeats.cost_nothing(
+    forced_swaps(result.size, shop.start, shop.jobs, result, shop.places),
+    shop.start,
+    shop.jobs,
+    shop.places,
+  )
+  claim never panics
+
+  order = @leaders.sorted()
+  proof repeats.rival_pays_for(order, shop.start, shop.jobs, shop.places)
+  order
 }
 
 // Turns an order of the leaders into an order of all the jobs.
@@ -75,10 +109,11 @@ pub fn Groups.expand(self, shop: Workshop, leader_order: [Size]) -> List<Size> {
   order
 }
 
-// Each of the workshop's jobs has a leader that needs all its tools.
+// Each of the workshop's jobs has a leader that needs all its tools, and no leader is a repeat.
 pub spec fn Groups.are_for(self, shop: Workshop) -> Bool {
   shop.can_order(@leaders)
     and @leader_of.size == shop.needs.size
+    and (every leader in @leaders { not is_repeat(leader, shop.jobs) })
     and every job, leader in @leader_of { @leaders.has(leader) and covers(leader, job, shop) }
 }
 
@@ -86,4 +121,9 @@ spec fn covers(leader: Int, job: Int, shop: Workshop) -> Bool {
   0 <= leader < shop.needs.size and 0 <= job < shop.needs.size and every tool: Int {
     if shop.needs[job].has(tool) { shop.needs[leader].has(tool) }
   }
+}
+
+proof fn covers_by_number(cover: Int, job: Int, shop: Workshop) {
+  require rules.covers(cover, job, shop.jobs)
+  claim covers(cover, job, shop)
 }

@@ -6,6 +6,7 @@ import ./exhaustive
 import ./greedy
 import ./grouping { Groups }
 import ./proofs/forced { forced_swaps }
+import ./proofs/repeats
 import ./proofs/rivals { is_lower_bound }
 import ./scoring { swaps_of }
 import ./workshop { Workshop }
@@ -20,17 +21,30 @@ pub fn better_order(shop: Workshop, to_beat: Int, least: Int, effort: Size, seed
       and forced_swaps(shop.needs.size, shop.start, shop.jobs, order, shop.places) < to_beat
   }
 
+  claim if result.order is some(order) {
+    repeats.cost_nothing(
+      forced_swaps(shop.needs.size, shop.start, shop.jobs, order, shop.places),
+      shop.start,
+      shop.jobs,
+      shop.places,
+    )
+  } else {
+    repeats.cost_nothing(to_beat, shop.start, shop.jobs, shop.places)
+  }
+
   claim result.lower_bound >= least and is_lower_bound(result.lower_bound, shop)
   claim never panics
 
   groups = Groups.new(shop)
   known = max(least, bounds.by_neighbors(shop, groups.leaders))
   exact = exhaustive.raise_bound(shop, groups.leaders, known, effort / 2)
-  best = exact.best else {
+  searched = exact.best else {
     start = greedy.order(shop, groups.leaders)
     annealing.improve(shop, start, exact.lower_bound, effort / 2, seed)
   }
 
+  listed = groups.leaders_as_listed(shop)
+  best = if swaps_of(shop, listed) < swaps_of(shop, searched) { listed } else { searched }
   order = if swaps_of(shop, best) < to_beat { groups.expand(shop, best) } else { none }
   Found { order, lower_bound: exact.lower_bound }
 }

@@ -62,10 +62,8 @@ pub simd fn ToolSet.count_shared(self, other: ToolSet) -> Int {
 
 pub fn ToolSet.has_all(self, other: ToolSet) -> Bool {
   require other.words.size == @words.size
-  claim if result {
-    every tool: Int {
-      if other.has(tool) { @has(tool) }
-    }
+  claim result == every tool: Int {
+    if other.has(tool) { @has(tool) }
   }
 
   every at in 0..@words.size { other.words[at] & ~@words[at] == 0 }
@@ -80,6 +78,18 @@ pub spec fn ToolSet.is_for(self, tool_count: Int) -> Bool {
 
 pub spec fn ToolSet.has(self, tool: Int) -> Bool {
   0 <= tool < @capacity() and has_bit(@words[tool / 64], tool % 64)
+}
+
+pub proof fn subset_is_no_larger(subset: ToolSet, set: ToolSet) {
+  require subset.capacity() == set.capacity()
+  require every tool: Int {
+    if subset.has(tool) { set.has(tool) }
+  }
+
+  claim subset.count() <= set.count()
+
+  words_are_counted(subset, subset.words.size)
+  words_are_counted(set, set.words.size)
 }
 
 proof fn words_are_counted(set: ToolSet, words: Int) {

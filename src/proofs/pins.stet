@@ -26,8 +26,9 @@ pub spec fn Rest.is_of(self, start: Rack, jobs: [Job], places: Int) -> Bool {
 
 // A rival in the whole rack is a rival in the rest of it.
 pub proof fn works_in_rest(steps: [Step], rest: Rest, start: Rack, jobs: [Job], places: Int) {
-  require rest.is_of(start, jobs, places), rules.is_allowed(steps, start, jobs, places)
-  claim is_workable(steps, rest.start, rest.jobs, rest.places)
+  require rest.is_of(start, jobs, places), keeps_pins(steps, start.pinned)
+  require all_work(steps, start.held(), jobs, places)
+  claim all_work(steps, rest.start, rest.jobs, rest.places)
 
   prove every turn, step in steps {
     step.works_on(rack_after(rest.start, steps[..turn]), rest.jobs, rest.places)
@@ -37,6 +38,26 @@ pub proof fn works_in_rest(steps: [Step], rest: Rest, start: Rack, jobs: [Job], 
     runs.one_turn(start.held(), steps, turn)
     runs.one_turn(rest.start, steps, turn)
     prove step.works_on(rack_after(start.held(), steps[..turn]), jobs, places)
+  }
+}
+
+// A repeat is still a repeat once the pins are set aside.
+pub proof fn skips_only_repeats_in_rest(
+  steps: [Step],
+  rest: Rest,
+  start: Rack,
+  jobs: [Job],
+  places: Int,
+) {
+  require rest.is_of(start, jobs, places), keeps_pins(steps, start.pinned)
+  require rules.skips_only_repeats(steps, start.held(), jobs, places)
+  claim rules.skips_only_repeats(steps, rest.start, rest.jobs, rest.places)
+
+  works_in_rest(steps, rest, start, jobs, places)
+  prove every job in 0..jobs.size {
+    every earlier in 0..job {
+      if rules.covers(earlier, job, jobs) { rules.covers(earlier, job, rest.jobs) }
+    }
   }
 }
 

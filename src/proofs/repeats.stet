@@ -1,0 +1,62 @@
+// Facts about a rival that keeps the listed order, but may leave out the repeats.
+
+import ../rules { Job, Step, covers, has_no_repeats, is_repeat, skips_only_repeats, swaps_in }
+import ./forced { forced_swaps }
+import ./runs
+
+// No such rival has fewer swaps than this.
+pub spec fn cost_nothing(swaps: Int, start: [Text], jobs: [Job], places: Int) -> Bool {
+  every rival: List<Step> {
+    if skips_only_repeats(rival, start, jobs, places) { swaps <= swaps_in(rival) }
+  }
+}
+
+// The rival does all of these jobs, in this order, so it makes at least their swaps.
+pub proof fn rival_pays_for(order: [Size], start: [Text], jobs: [Job], places: Int) {
+  require every job in order { job < jobs.size and not is_repeat(job, jobs) }
+  require every later in 0..order.size {
+    every at in 0..later { order[at] <= order[later] }
+  }
+
+  require every job in jobs { job.places_needed() <= places }
+  claim cost_nothing(forced_swaps(order.size, start, jobs, order, places), start, jobs, places)
+
+  prove every rival: List<Step> {
+    if skips_only_repeats(rival, start, jobs, places) {
+      forced_swaps(order.size, start, jobs, order, places) <= swaps_in(rival)
+    }
+  } by {
+    spec longer = rival.map(step => step.job)
+    spec turns = order.map(job => rival.find_where(step => step.job == job) else -1)
+    prove every at, turn in turns { longer.get(turn) == order[at] }
+    forced.covered_costs_no_more(order.size, turns, start, jobs, order, longer, places)
+    forced.only_grow((turns.last() else -1) + 1, longer.size, start, jobs, longer, places)
+    forced.rival_pays(rival, longer.size, start, jobs, longer, places)
+  }
+}
+
+// Leaving out the repeats leaves out no tool.
+pub proof fn all_tools_force_swaps(
+  rival: [Step],
+  tools: [Text],
+  start: [Text],
+  jobs: [Job],
+  places: Int,
+) {
+  require skips_only_repeats(rival, start, jobs, places),
+    start.size <= places,
+    has_no_repeats(tools)
+  require every tool in tools { start.has(tool) or jobs.any(job => job.tools.has(tool)) }
+  claim swaps_in(rival) >= tools.size - places
+
+  spec order = rival.map(step => step.job)
+  prove every tool in tools {
+    start.has(tool) or rules.is_needed_in(tool, -1, rival.size, jobs, order)
+  } by {
+    if jobs.find_where(job => job.tools.has(tool)) is some(first) {
+      prove not is_repeat(first, jobs)
+    }
+  }
+
+  runs.run_forces_swaps(rival, tools, -1, rival.size - 1, start, jobs, order, places)
+}
