@@ -20,6 +20,7 @@
 13. A list of wanted tools never gets a rack or a job refused, and never changes the order of the jobs.
 14. With no wanted tools, the steps for any one order are just as they were before there was such a list.
 15. With any effort above 0, a plan has no more swaps than the listed order has without its repeats. A job is a repeat if some one job that's listed before it needs all its tools.
+16. Once an effort of 1, or the default, gives swaps that equal the bound, every larger effort gives the same counts about as soon, for the same jobs, rack and seed.
 
 ## Other rules
 - A swap is one tool taken out to make room, even a starting tool. Filling an empty place is free.
