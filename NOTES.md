@@ -25,7 +25,7 @@
 ## Other rules
 - A swap is one tool taken out to make room, even a starting tool. Filling an empty place is free.
 - Unwanted tools are taken out before wanted ones, and within each kind, the one that's needed last goes first. If doing so all through the plan would cost a swap, or leave fewer wanted tools at the end, the whole plan keeps the tools that are needed soonest instead. The list then only decides between those that are next needed by the same job, or by none.
-- The effort doesn't limit the search's setup.
+- The effort doesn't limit the search's setup. An effort above the default doesn't count the default's search either, which it runs first.
 - A step takes its tools out first. The new ones then go in, in the order that the job lists them, each into the lowest empty place.
 - `plan` only ever fails with `TooManyTools`, and its fields stay as they are, so that callers who catch it still build.
 - A caller who takes a `Step` or a `Plan` apart by a pattern has to allow for new fields.

@@ -54,7 +54,7 @@ The options may be left out, or given as in `rack.Options { effort: 0 }`.
 
 | Option | Default | What it does |
 |-|-|-|
-| `effort` | 200,000,000 | How much work to spend on the search. The default takes up to a second or two in an optimized build, besides the setup that's described below. With 0, the jobs stay in your order, and only the swaps are planned. |
+| `effort` | 200,000,000 | How much work to spend on the search. The default takes up to a second or two in an optimized build, besides the setup that's described below. With 0, the jobs stay in your order, and only the swaps are planned. The largest is 2^56. |
 | `seed` | 0 | The same jobs and options always give the same plan. Another seed may find a better one. |
 
 ## Starting from the rack as it stands
@@ -150,6 +150,8 @@ With the default effort, a dozen jobs or so usually get a best order, and a lowe
 
 A job is a *repeat* if some one job that's listed before it needs all its tools. With any effort above 0, the plan has no more swaps than your order has with the repeats left out, so you can add reorders to the end of a well ordered list.
 
+If an effort of 1, or the default, gives `swaps` equal to `lower_bound`, every larger effort gives the same counts about as soon, for the same jobs, rack and seed. Any other list may use all the effort that it's given, so a huge effort can still mean no answer. An effort above the default runs the default's search first, and if that leaves a gap, searches again with the whole effort.
+
 There's no search if the effort is 0, or if your order never puts in a tool that it took out. The time then grows with the number of jobs times the places that are filled. With 20 places, 100,000 jobs took under 2 seconds, and with 5,000 places, 10,000 jobs took 7. A list of wanted tools makes that two to four times as long, and adds nothing to a search.
 
 A search has some setup that the effort doesn't limit, and that grows with the square of the number of jobs, times the number of different tools. With 1,000 tools and 20 places, 10,000 jobs took 2 or 3 seconds in all, and 50,000 took 2 minutes. With nearly 30,000 tools, 10,000 jobs took 2 minutes too.
@@ -197,5 +199,6 @@ These hold for any jobs, rack, options and wanted tools. The claims are on `plan
 - That an unwanted tool goes first even though it's needed sooner, when always doing so costs nothing.
 - That the wanted list's order, its repeats, its pinned tools and its tools that never turn up change nothing.
 - That the same jobs, rack and options give the same plan.
+- That a larger effort gives the same counts about as soon, once an effort of 1 or the default meets the bound.
 - That a long list is planned quickly when there's no search.
 - The wording of the failures' messages.

@@ -29,7 +29,7 @@ pub type Misfit = checking.Misfit
 
 pub data Options {
   // How much work to spend on looking for a better order. With 0, the jobs stay as they're listed.
-  effort: Size = 200_000_000,
+  effort: Size = search.default_effort,
   // The same jobs and options always give the same plan. Another seed may find a better one.
   seed: Int = 0,
 }

@@ -8,6 +8,8 @@ trap 'rm -rf tmp/deep_search' EXIT
 
 cat > tmp/deep_search/deep.tests <<'END'
 import rack { Job, Options }
+import /src/exhaustive
+import /src/workshop { Workshop }
 
 // Every pair of 85 tools is a job, and they all fit in the rack together. So trying every order
 // never has to turn back.
@@ -21,6 +23,10 @@ test "a large effort doesn't run out of stack" {
   jobs = pairs + [Job { name: "odd one", tools: ["other"] }] + pairs
   plan = rack.plan(jobs, 85, Options { effort: 20_000_000_000 })
   expect plan.swaps == 1 and plan.lower_bound == 1
+
+  // That plan meets the bound before any search, so run the search by itself too.
+  shop = Workshop.new([], pairs, 85)
+  expect exhaustive.raise_bound(shop, shop.listed_order(), 0, 10_000_000_000).lower_bound == 0
 }
 END
 

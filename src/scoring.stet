@@ -115,6 +115,7 @@ pub fn scores_of(shop: Workshop, order: [Size]) -> List<Score> {
 pub fn swaps_of(shop: Workshop, order: [Size]) -> Int {
   proved require shop.can_order(order)
   claim result == forced_swaps(order.size, shop.start, shop.jobs, order, shop.places)
+  claim result <= shop.most_swaps(order.size)
 
   scores_of(shop, order).last()?.swaps else 0
 }

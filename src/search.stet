@@ -11,6 +11,8 @@ import ./proofs/rivals { is_lower_bound }
 import ./scoring { swaps_of }
 import ./workshop { Workshop }
 
+pub const default_effort = 200_000_000
+
 pub data Found { order: List<Size>?, lower_bound: Int }
 
 // Only returns an order if it has fewer swaps than `to_beat`. `least` is a bound that's known.
@@ -36,15 +38,32 @@ pub fn better_order(shop: Workshop, to_beat: Int, least: Int, effort: Size, seed
   claim never panics
 
   groups = Groups.new(shop)
-  known = max(least, bounds.by_neighbors(shop, groups.leaders))
-  exact = exhaustive.raise_bound(shop, groups.leaders, known, effort / 2)
-  searched = exact.best else {
-    start = greedy.order(shop, groups.leaders)
-    annealing.improve(shop, start, exact.lower_bound, effort / 2, seed)
+  start = greedy.order(shop, groups.leaders)
+  var best = better_of(shop, start, groups.leaders_as_listed(shop))
+  var lower_bound = max(least, bounds.by_neighbors(shop, groups.leaders))
+
+  // A round's course depends on its effort, and a large one can take far longer to meet the bound
+  // than a small one. So a large effort begins with just the round that the default would have.
+  rounds: List<Size> = if effort > default_effort { [default_effort, effort] } else { [effort] }
+  for allowed in rounds {
+    invariant is_permutation(best, groups.leaders)
+    invariant repeats.cost_nothing(swaps_of(shop, best), shop.start, shop.jobs, shop.places)
+    invariant lower_bound >= least and is_lower_bound(lower_bound, shop)
+
+    if swaps_of(shop, best) <= lower_bound { break }
+    exact = exhaustive.raise_bound(shop, groups.leaders, lower_bound, allowed / 2)
+    lower_bound = exact.lower_bound
+    searched = exact.best else annealing.improve(shop, start, lower_bound, allowed / 2, seed)
+    best = better_of(shop, searched, best)
   }
 
-  listed = groups.leaders_as_listed(shop)
-  best = if swaps_of(shop, listed) < swaps_of(shop, searched) { listed } else { searched }
   order = if swaps_of(shop, best) < to_beat { groups.expand(shop, best) } else { none }
-  Found { order, lower_bound: exact.lower_bound }
+  Found { order, lower_bound }
+}
+
+// A tie goes to the first.
+fn better_of(shop: Workshop, first: [Size], second: [Size]) -> List<Size> {
+  proved require shop.can_order(first) and shop.can_order(second)
+
+  if swaps_of(shop, first) <= swaps_of(shop, second) { copy first } else { copy second }
 }

@@ -2,6 +2,8 @@
 
 import rack { Job, Rack }
 import random
+import /src/exhaustive
+import /src/workshop { Workshop }
 
 fn random_jobs(count: Size, tool_count: Size) -> List<Job> {
   var rng = random.new(1)
@@ -66,6 +68,11 @@ fn check_deepest_search() {
 
   plan = rack.plan(pairs + [Job { name: "odd one", tools: ["other"] }] + pairs, 50)
   if plan.swaps != 1 or plan.lower_bound != 1 { panic("the odd job should cost one swap") }
+
+  // That plan meets the bound before any search, so run the search by itself too.
+  shop = Workshop.new([], pairs, 50)
+  searched = exhaustive.raise_bound(shop, shop.listed_order(), 0, 100_000_000)
+  if searched.lower_bound != 0 { panic("the pairs alone should cost no swap") }
 }
 
 fn main() {

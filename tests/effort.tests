@@ -14,8 +14,19 @@ test "a huge effort is quick if an effort of 1 meets the bound" {
 }
 
 test "a huge effort is quick if the default meets the bound" {
+  set_time_limit(120s)
   jobs = List.filled_by(30, n => job_of("job {n}", "jig{n % 5} bit{n % 6}"))
   plan =
     rack.plan(jobs, 2, Options { effort: each(Options {}.effort, 100_000_000_000, largest_effort) })
   expect plan.swaps == 29 and plan.lower_bound == 29
+}
+
+test "an effort beyond the default is used if the default leaves a gap" {
+  set_time_limit(120s)
+  jobs = model.random_jobs(0, 17, 30, 3, 9)
+  plan = rack.plan(jobs, 12)
+  expect plan.swaps == 20 and plan.lower_bound == 19
+
+  longer = rack.plan(jobs, 12, Options { effort: largest_effort })
+  expect longer.swaps == 20 and longer.lower_bound == 20
 }
