@@ -193,12 +193,18 @@ pub fn best_outcome(
 
 // Takes out a wanted tool only when nothing else can go, whatever that costs. Of those that may go,
 // it takes the one that's needed last.
-pub fn outcome_of_unwanted_first(needs: [Tools], places: Size, wanted: Tools) -> Outcome {
-  var held = 0, swaps = 0
+pub fn outcome_of_unwanted_first(
+  needs: [Tools],
+  places: Size,
+  start: Tools,
+  pinned: Tools,
+  wanted: Tools,
+) -> Outcome {
+  var held = Int(start), swaps = 0
   for turn, needed in needs {
     held |= needed
     while size_of(held) > places {
-      loose = held & ~needed
+      loose = held & ~needed & ~pinned
       may_go = if loose & ~wanted == 0 { loose } else { loose & ~wanted }
       out = [1, 2, 4, 8, 16, 32].filter(tool => may_go & tool != 0).max_by(tool => {
         needs[turn..].find_where(later => later & tool != 0) else needs.size

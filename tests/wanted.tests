@@ -1,4 +1,4 @@
-import rack { NoRoom, Options, Rack, TooManyTools }
+import rack { Job, NoRoom, Options, Rack, Step, TooManyTools }
 import random
 import ./model { Outcome, Tools, job_of, jobs_of, names_of, rack_of, told }
 
@@ -85,7 +85,7 @@ test "a wanted tool goes if sparing it would cost a swap" {
   expect plan.swaps == 1
 }
 
-test "an unwanted tool goes first even if it's needed sooner, when that costs nothing" {
+test "an unwanted tool goes first even if it's needed sooner" {
   jobs = [job_of("A", "blue"), job_of("B", "white"), job_of("C", "red")]
   plan = rack.plan_from(rack_of("white red"), jobs, 2, as_listed, wanted: ["red"])
   expect told(jobs, plan.steps)
@@ -106,6 +106,26 @@ test "where two tools are needed by the same job, the wanted one stays" {
   start = rack_of("white red green gold")
   plan = rack.plan_from(start, jobs, 4, as_listed, wanted: ["gold", stays])
   expect plan.steps[0].unload == [goes, "gold"] and plan.swaps == 3
+}
+
+test "if the rule would cost a swap, the list only breaks ties, though another way is free" {
+  // Replacing red for A, and white for B, would spare the wanted tools at no cost. But the rule
+  // takes out green for A, since it's needed last, and then blue for C, which D has to put back.
+  jobs = [
+    job_of("A", "blue white"),
+    job_of("B", "red blue"),
+    job_of("C", "green"),
+    job_of("D", "blue"),
+  ]
+  plan = rack.plan_from(rack_of("white red green"), jobs, 3, as_listed, ["white", "red", "green"])
+  expect told(jobs, plan.steps) == [
+    "-green@2 +blue@2 A: blue@2 white@0",
+    "B: red@1 blue@2",
+    "-red@1 +green@1 C: green@1",
+    "D: blue@2",
+  ]
+
+  expect plan.swaps == 2 and plan.final_rack == rack_of("white green blue")
 }
 
 test "a refusal is the same with a list" {
@@ -147,23 +167,59 @@ test "the list changes no order or count, and as many wanted tools are left as c
   }
 }
 
-test "if unwanted tools can always go first at no cost, they do" {
-  var rng = random.new(each(0..10)), free_days = 0
-  for _ in 0..200 {
-    needs = List.filled_by(5, _ => Tools((1 << rng.below(6)) | (1 << rng.below(6))))
-    wanted = Tools(rng.below(64))
-    best = model.best_outcome(needs, 3, 0, 0, wanted)
-    if model.outcome_of_unwanted_first(needs, 3, wanted) != best { continue }
+type Rule = unwanted_first | needed_last_first
 
-    free_days += 1
-    (jobs, names) = (model.jobs_needing(needs), names_of(wanted))
-    var held = List<Text>()
-    for step in rack.plan(jobs, 3, as_listed, names).steps {
-      held = held.filter(tool => not step.unload.has(tool)) + step.load
-      expect not step.unload.any(tool => names.has(tool))
-        or held.all(tool => names.has(tool) or jobs[step.job].tools.has(tool))
+// Whether each step takes out the tools that the rule puts first, of those that could go.
+fn Rule.is_kept_by(self, steps: [Step], jobs: [Job], start: Rack, wanted: [Text]) -> Bool {
+  var held = start.tools.values()
+  for turn, step in steps {
+    held = held.filter(tool => not step.unload.has(tool)) + step.load
+    spare = held.filter(tool => not start.pinned.has(tool) and not jobs[step.job].tools.has(tool))
+    for out in step.unload {
+      for kept in spare {
+        (out_wait, kept_wait) =
+          (wait_for(out, steps[turn..], jobs), wait_for(kept, steps[turn..], jobs))
+        is_wrong = if wanted.has(out) == wanted.has(kept) {
+          out_wait < kept_wait
+        } else if self is :unwanted_first or out_wait == kept_wait {
+          wanted.has(out)
+        } else {
+          out_wait < kept_wait
+        }
+
+        if is_wrong { return false }
+      }
     }
   }
 
-  expect free_days >= 50
+  true
+}
+
+fn wait_for(tool: Text, steps: [Step], jobs: [Job]) -> Size {
+  steps.find_where(step => jobs[step.job].tools.has(tool)) else steps.size
+}
+
+test "unwanted tools go first, and then those needed last, unless the plan is worse for it" {
+  var rng = random.new(1), decided_by = List<Rule>()
+  for _ in 0..4000 {
+    needs = List.filled_by(rng.between(3, 8), _ => Tools((1 << rng.below(6)) | (1 << rng.below(6))))
+    (held, wanted) = (Tools(rng.below(64) & rng.below(64)), Tools(rng.below(64)))
+    pinned = Tools(held & (1 << rng.below(6)))
+    places = max(model.size_of(held), Size(rng.between(3, 4)))
+    start = Rack { ..model.scattered(names_of(held), places, 0), pinned: names_of(pinned) }
+    (jobs, names) = (model.jobs_needing(needs), names_of(wanted))
+    plan = rack.plan_from(start, jobs, places, Options { effort: rng.below(2) }, names)
+
+    in_order = plan.order().map(job => needs[job])
+    is_as_good = model.outcome_of_unwanted_first(in_order, places, held, pinned, wanted)
+      == model.best_outcome(in_order, places, held, pinned, wanted)
+    rule: Rule = if is_as_good { :unwanted_first } else { :needed_last_first }
+    expect rule.is_kept_by(plan.steps, jobs, start, names)
+    if not Rule.all.all(any_rule => any_rule.is_kept_by(plan.steps, jobs, start, names)) {
+      decided_by.push(rule)
+    }
+  }
+
+  // Each half of the rule has days on which the other would have been wrong.
+  expect Rule.all.all(rule => decided_by.count(found => found == rule) >= 50)
 }
