@@ -1,14 +1,14 @@
 # Notes
 
 ## Open questions about the spec
-- **May sparing a wanted tool cost extra swaps today?** The ticket has unwanted tools go first, and a wanted one only "when nothing else can go". That breaks rule 4 when a later job needs the unwanted tool. Say that two places hold white and red, red is wanted, A needs blue and then B needs white. Sparing red takes 2 swaps, and taking it out takes 1. The ticket doesn't lift rule 4, so here red goes. The alternative is to let rules 4 and 7 give way when there's a list.
+None.
 
 ## Rules that must always hold
 "Nobody" means nobody who starts from the same rack and leaves its pinned tools in.
 1. Every job is done exactly once.
 2. Every job finds all its tools in the rack.
 3. The rack never holds more tools than it has places.
-4. Nobody can do the jobs in the returned order with fewer swaps.
+4. Nobody can do the jobs in the returned order with fewer swaps. So sparing a wanted tool never costs a swap.
 5. Nobody can do the jobs in any order with fewer swaps than the lower bound.
 6. A job is named and refused if its different tools, plus the pinned tools that it doesn't use, are more than the places. No other job is refused.
 7. The returned order never has more swaps than the listed one, and is the listed one unless it has fewer.

@@ -67,7 +67,8 @@ TooManyTools is Shown {
 }
 
 // Orders the jobs, and plans their swaps, for a rack that has this many places and starts empty.
-// The `wanted` tools are left in the rack where that costs no swap.
+// Tools that aren't `wanted` are taken out first, and within each kind, the one that's needed last.
+// If that would cost a swap, or leave fewer wanted tools, the list only breaks ties.
 pub fn plan(jobs: [Job], places: Size, options: Options = Options {}, wanted: [Text] = []) -> Plan
     fails TooManyTools {
   // The jobs are refused just when one of them needs more tools than fit, and those are named.

@@ -1,6 +1,7 @@
 // Plans the swaps for jobs whose order is settled. A tool is only loaded when a job needs it, and
-// if the rack is then too full, it keeps the tools that are needed soonest. Wanted tools are kept
-// too, where that costs no swap. The rack begins with the tools in `start`.
+// if the rack is then too full, it keeps the tools that are needed soonest. Unwanted tools go
+// before wanted ones, unless the whole plan is worse for that. The rack begins with the tools in
+// `start`.
 
 part proofs/swapping, proofs/wanted
 
