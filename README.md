@@ -147,7 +147,9 @@ tomorrow: 0 swaps
 - It holds for one call, and `final_rack` doesn't carry it on.
 
 ## What to expect
-With the default effort, a dozen jobs or so usually get a best order, and a lower bound that says so, from any starting rack. If each needs dozens of tools, the bound may not close even for ten. Longer lists get a good order, by simulated annealing. Their lower bound can be far below the best order's swaps, so a gap doesn't mean that a better order exists. From about a hundred jobs, more effort finds fewer swaps.
+With the default effort, a dozen jobs or so usually get a best order, and a lower bound that says so, from any starting rack. If each needs dozens of tools, the bound may not close even for ten. Longer lists are searched by simulated annealing. Their lower bound can be far below the best order's swaps, so a gap doesn't mean that a better order exists. That search has two limits:
+- **More effort may buy nothing.** With 20 places, 2,000 jobs that each need 5 to 15 of 30 tools took 831 swaps at the default, and 831 at ten times that.
+- **The default can be far from the best.** Shuffled lists of 1,000 small designs from overlapping sets of threads took 72 to 81 swaps, where 45 would do. If you know a good order, list the jobs in it.
 
 A job is a *repeat* if some one job that's listed before it needs all its tools. With any effort above 0, the plan has no more swaps than your order has with the repeats left out, so you can add reorders to the end of a well ordered list.
 
