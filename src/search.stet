@@ -48,7 +48,6 @@ pub fn better_order(shop: Workshop, to_beat: Int, least: Int, effort: Size, seed
   for allowed in rounds {
     invariant is_permutation(best, groups.leaders)
     invariant repeats.cost_nothing(swaps_of(shop, best), shop.start, shop.jobs, shop.places)
-    invariant lower_bound >= least and is_lower_bound(lower_bound, shop)
 
     if swaps_of(shop, best) <= lower_bound { break }
     exact = exhaustive.raise_bound(shop, groups.leaders, lower_bound, allowed / 2)

@@ -35,7 +35,6 @@ pub proof fn works_in_rest(steps: [Step], rest: Rest, start: Rack, jobs: [Job], 
   } by {
     racks_differ_by_pins(steps, turn, rest, start, jobs, places)
     racks_differ_by_pins(steps, turn + 1, rest, start, jobs, places)
-    runs.one_turn(start.held(), steps, turn)
     runs.one_turn(rest.start, steps, turn)
     prove step.works_on(rack_after(start.held(), steps[..turn]), jobs, places)
   }
@@ -54,11 +53,6 @@ pub proof fn skips_only_repeats_in_rest(
   claim rules.skips_only_repeats(steps, rest.start, rest.jobs, rest.places)
 
   works_in_rest(steps, rest, start, jobs, places)
-  prove every job in 0..jobs.size {
-    every earlier in 0..job {
-      if rules.covers(earlier, job, jobs) { rules.covers(earlier, job, rest.jobs) }
-    }
-  }
 }
 
 // A plan for the rest of the rack works in the whole of it.

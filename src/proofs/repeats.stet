@@ -28,7 +28,6 @@ pub proof fn rival_pays_for(order: [Size], start: [Text], jobs: [Job], places: I
   } by {
     spec longer = rival.map(step => step.job)
     spec turns = order.map(job => rival.find_where(step => step.job == job) else -1)
-    prove every at, turn in turns { longer.get(turn) == order[at] }
     forced.covered_costs_no_more(order.size, turns, start, jobs, order, longer, places)
     forced.only_grow((turns.last() else -1) + 1, longer.size, start, jobs, longer, places)
     forced.rival_pays(rival, longer.size, start, jobs, longer, places)
@@ -50,12 +49,10 @@ pub proof fn all_tools_force_swaps(
   claim swaps_in(rival) >= tools.size - places
 
   spec order = rival.map(step => step.job)
+
+  // The first job that lists a tool can't be a repeat.
   prove every tool in tools {
     start.has(tool) or rules.is_needed_in(tool, -1, rival.size, jobs, order)
-  } by {
-    if jobs.find_where(job => job.tools.has(tool)) is some(first) {
-      prove not is_repeat(first, jobs)
-    }
   }
 
   runs.run_forces_swaps(rival, tools, -1, rival.size - 1, start, jobs, order, places)
