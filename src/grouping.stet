@@ -20,27 +20,20 @@ pub fn Groups.new(shop: Workshop) -> Groups {
 
   var leaders = List<Size>(), leader_of = shop.listed_order()
   largest_first = shop.listed_order().sorted_by(job => -shop.needs[job].count())
+  prove is_largest_first(largest_first, shop)
   for at, job in largest_first {
     invariant leader_of.size == shop.needs.size and shop.has_jobs(leaders) and leaders.size <= at
     invariant every other, leader in leader_of {
       leaders.has(leader) or leader == other and largest_first[at..].has(other)
     }
 
+    invariant every other, leader in leader_of { covers(leader, other, shop) }
     invariant every leader in leaders { not is_repeat(leader, shop.jobs) }
 
     match leaders.first_where(leader => shop.needs[leader].has_all(shop.needs[job])) {
       some(leader) => leader_of[job] = leader
       none => {
-        // An earlier job with all its tools would have been sorted first, and so has a leader.
-        prove every earlier in 0..job { not rules.covers(earlier, job, shop.jobs) } by {
-          if rules.covers(earlier, job, shop.jobs) {
-            covers_by_number(earlier, job, shop)
-            tool_set.subset_is_no_larger(shop.needs[job], shop.needs[earlier])
-            prove not largest_first[at..].has(earlier)
-            prove leaders.has(leader_of[earlier]) and covers(leader_of[earlier], job, shop)
-          }
-        }
-
+        proof new_leader_is_no_repeat(at, largest_first, leaders, leader_of, shop)
         leaders.push(job)
       }
     }
@@ -120,6 +113,43 @@ pub spec fn Groups.are_for(self, shop: Workshop) -> Bool {
 spec fn covers(leader: Int, job: Int, shop: Workshop) -> Bool {
   0 <= leader < shop.needs.size and 0 <= job < shop.needs.size and every tool: Int {
     if shop.needs[job].has(tool) { shop.needs[leader].has(tool) }
+  }
+}
+
+// Jobs with more tools come first, and those with as many keep their listed order.
+spec fn is_largest_first(order: [Size], shop: Workshop) -> Bool {
+  shop.has_jobs(order) and every later in 0..order.size {
+    every at in 0..later {
+      shop.needs[order[at]].count() > shop.needs[order[later]].count()
+        or shop.needs[order[at]].count() == shop.needs[order[later]].count()
+          and order[at] <= order[later]
+    }
+  }
+}
+
+// An earlier job with all this one's tools would have been sorted before it, and so would have a
+// leader that needs them all too.
+proof fn new_leader_is_no_repeat(
+  at: Int,
+  order: [Size],
+  leaders: [Size],
+  leader_of: [Size],
+  shop: Workshop,
+) {
+  require 0 <= at < order.size, is_largest_first(order, shop), leader_of.size == shop.needs.size
+  require every job, leader in leader_of { covers(leader, job, shop) }
+  require every job, leader in leader_of { leaders.has(leader) or order[at..].has(job) }
+  require every leader in leaders { not covers(leader, order[at], shop) }
+  claim not is_repeat(order[at], shop.jobs)
+
+  spec job = order[at]
+  prove every earlier in 0..job { not rules.covers(earlier, job, shop.jobs) } by {
+    if rules.covers(earlier, job, shop.jobs) {
+      covers_by_number(earlier, job, shop)
+      tool_set.subset_is_no_larger(shop.needs[job], shop.needs[earlier])
+      prove not order[at..].has(earlier)
+      prove covers(leader_of[earlier], job, shop)
+    }
   }
 }
 
