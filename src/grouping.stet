@@ -27,9 +27,6 @@ pub fn Groups.new(shop: Workshop) -> Groups {
       leaders.has(leader) or leader == other and largest_first[at..].has(other)
     }
 
-    invariant every other, leader in leader_of { covers(leader, other, shop) }
-    invariant every leader in leaders { not is_repeat(leader, shop.jobs) }
-
     match leaders.first_where(leader => shop.needs[leader].has_all(shop.needs[job])) {
       some(leader) => leader_of[job] = leader
       none => {
@@ -147,8 +144,6 @@ proof fn new_leader_is_no_repeat(
     if rules.covers(earlier, job, shop.jobs) {
       covers_by_number(earlier, job, shop)
       tool_set.subset_is_no_larger(shop.needs[job], shop.needs[earlier])
-      prove not order[at..].has(earlier)
-      prove covers(leader_of[earlier], job, shop)
     }
   }
 }

@@ -35,7 +35,6 @@ pub proof fn works_in_rest(steps: [Step], rest: Rest, start: Rack, jobs: [Job], 
   } by {
     racks_differ_by_pins(steps, turn, rest, start, jobs, places)
     racks_differ_by_pins(steps, turn + 1, rest, start, jobs, places)
-    runs.one_turn(rest.start, steps, turn)
     prove step.works_on(rack_after(start.held(), steps[..turn]), jobs, places)
   }
 }
