@@ -1,6 +1,6 @@
-import rack { Job, Options, Oversized, Step, TooManyTools }
+import rack { Job, Misfit, NoRoom, Options, Oversized, Rack, Step, TooManyTools }
 import random
-import ./model { Tools, jobs_of }
+import ./model { Tools, job_of, jobs_of }
 
 type ManyJobs = List<Tools> where it.size <= 20
 
@@ -127,10 +127,26 @@ test "a tool that's listed twice takes one place" {
   expect model.without_places(steps) == [Step { job: 0, unload: [], load: ["a", "b"] }]
 }
 
+test "names that differ only in case are two tools" {
+  plan = rack.plan([job_of("A", "red"), job_of("B", "Red"), job_of("C", "red")], 1)
+  expect plan.order() == [0, 2, 1] and plan.swaps == 1 and plan.lower_bound == 1
+}
+
 test "there may be no jobs, no tools or no places" {
   expect rack.plan([], each(0, 3)).steps == []
   expect rack.plan([Job { name: "rest", tools: [] }], 0).steps.size == 1
   expect rack.plan(jobs_of("a"), 0) fails TooManyTools { .. }
+}
+
+test "with no places, both calls name the job that needs a tool, in the same words" {
+  jobs = [job_of("A", "red"), job_of("B", "")]
+  message = `the rack holds 0 tools, but "A" needs 1`
+  expect rack.plan(jobs, 0) fails TooManyTools(found)
+    and found.jobs == [Oversized { job: 0, name: "A", tool_count: 1 }]
+    and "{found}" == message
+  expect rack.plan_from(Rack {}, jobs, 0) fails NoRoom(found)
+    and found.jobs == [Misfit { job: 0, name: "A", tool_count: 1, unused_pins: 0 }]
+    and "{found}" == message
 }
 
 test "a huge rack needs no swaps" { expect rack.plan(jobs_of("ab cd ef"), 1 << 56).swaps == 0 }

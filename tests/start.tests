@@ -71,6 +71,21 @@ test "a rack that can't be is refused, whatever the jobs are" {
   expect rack.plan_from(start, jobs, 2) fails ImpossibleRack { fault: :no_such_place, tool: "red" }
 }
 
+test "a rack with several faults is refused for the first that's written" {
+  jobs = [job_of("A", "red")]
+  blue_last = Rack { tools: Map.of_pairs([(0, "red"), (1, "red"), (5, "blue")]), pinned: ["gold"] }
+  expect rack.plan_from(blue_last, jobs, 2) fails ImpossibleRack {
+    fault: :in_two_places,
+    tool: "red",
+  }
+
+  blue_first = Rack { tools: Map.of_pairs([(5, "blue"), (0, "red"), (1, "red")]), pinned: ["gold"] }
+  expect rack.plan_from(blue_first, jobs, 2) fails ImpossibleRack {
+    fault: :no_such_place,
+    tool: "blue",
+  }
+}
+
 test "the message gives the fault and the tool" {
   expect "{ImpossibleRack { fault: :no_such_place, tool: "blue" }}"
     == `"blue" is in a place that the rack doesn't have`

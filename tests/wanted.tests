@@ -47,6 +47,15 @@ test "a wanted tool goes if nothing else can, and wanting a pinned one changes n
   expect told(both, lost.steps) == ["-green@2 +blue@2 A: blue@2 red@1"] and lost.swaps == 1
 }
 
+test "a tool that's pinned twice takes one place, and is still pinned twice at the end" {
+  jobs = [job_of("A", "blue white"), job_of("B", "gold white")]
+  start = rack_of("white red green", ["white", "white"])
+  plan = rack.plan_from(start, jobs, 3, as_listed, wanted: ["red", "white", "blue"])
+  expect told(jobs, plan.steps)
+    == ["-green@2 +blue@2 A: blue@2 white@0", "-blue@2 +gold@2 B: gold@2 white@0"]
+  expect plan.swaps == 2 and plan.final_rack == rack_of("white red gold", ["white", "white"])
+}
+
 test "the list may be long, repeat itself and name tools that never turn up" {
   jobs = [job_of("A", "blue")]
   plan = rack.plan_from(rack_of("red"), jobs, 3, wanted: ["gold", "gold", "silver", "pink", "red"])
