@@ -143,7 +143,7 @@ tomorrow: 0 swaps
 - **Its limit.** The list never costs a swap. If following that rule all through the plan would cost one, or leave fewer wanted tools at the end, the whole plan takes out the tools that are needed last instead. The list then only breaks ties, between tools that are next needed by the same job, or by none. No other way is tried, so a wanted tool can go while an unwanted one stays, even where some other choices would have avoided that for free.
 - Either way, the rack ends with as many wanted tools as the fewest swaps allow in the plan's order. Another order might leave more. To keep a starting tool whatever it costs, pin it.
 - A wanted tool that isn't in the starting rack, and that no job needs, is ignored, and isn't put in.
-- The list's order and any repeats mean nothing. It may have more tools than there are places, and it may have pinned ones.
+- The list's order and any duplicates mean nothing. It may have more tools than there are places, and it may have pinned ones.
 - It holds for one call, and `final_rack` doesn't carry it on.
 
 ## What to expect
@@ -200,7 +200,7 @@ These hold for any jobs, rack, options and wanted tools. The claims are on `plan
 - How good the order is, beyond being no worse than yours without its repeats, and how close the lower bound comes. Short lists are compared with a model that tries every rack in every order.
 - That a step's new tools go in in the order that its job lists them, and that `final_rack` lists its tools by place.
 - The rule for which tool goes when there are wanted tools, including the order within each kind, and when the list only breaks ties.
-- That the wanted list's order, its repeats, its pinned tools and its tools that never turn up change nothing.
+- That the wanted list's order, its duplicates, its pinned tools and its tools that never turn up change nothing.
 - That the same jobs, rack and options give the same plan.
 - That a larger effort gives the same counts about as soon, once an effort of 1 or the default meets the bound.
 - That a long list is planned quickly when there's no search.

@@ -402,7 +402,7 @@ fn spare_wanted(take found: Plan, start: Rack, jobs: [Job], places: Size, wanted
 
 // Orders the jobs and plans their swaps, but gives no places.
 fn plan_swaps(start: [Text], jobs: [Job], places: Size, options: Options) -> Plan {
-  proved require rules.has_no_repeats(start) and start.size <= places
+  proved require rules.has_no_duplicates(start) and start.size <= places
   proved require every job in jobs { job.places_needed() <= places }
   claim rules.is_workable(result.steps, start, jobs, places)
   claim rules.changes_only_as_needed(result.steps, start, jobs, places)
@@ -445,7 +445,7 @@ fn plan_in_order(
   places: Size,
   lower_bound: Int,
 ) -> Plan {
-  proved require rules.has_no_repeats(start) and start.size <= places
+  proved require rules.has_no_duplicates(start) and start.size <= places
   proved require every job in order { job < jobs.size and jobs[job].places_needed() <= places }
   claim result.swaps == rules.swaps_in(result.steps)
 

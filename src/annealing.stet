@@ -22,21 +22,27 @@ type Walk { current: Scored, trial: Scored, scorer: Scorer }
 data Scored { order: List<Size>, scores: List<Score> }
 
 // Returns the best order that it meets. It stops early if that has only `target` swaps.
-pub fn improve(shop: Workshop, start: [Size], target: Int, effort: Size, seed: Int) -> List<Size> {
-  proved require shop.can_order(start)
-  claim is_permutation(result, start)
+pub fn improve(
+  shop: Workshop,
+  first_order: [Size],
+  target: Int,
+  effort: Size,
+  seed: Int,
+) -> List<Size> {
+  proved require shop.can_order(first_order)
+  claim is_permutation(result, first_order)
   claim never panics
 
-  if start.size < 2 { return copy start }
+  if first_order.size < 2 { return copy first_order }
 
-  var walk = Walk.new(shop, start), rng = random.new(seed)
-  var best = copy start, fewest = walk.swaps()
+  var walk = Walk.new(shop, first_order), rng = random.new(seed)
+  var best = copy first_order, fewest = walk.swaps()
   while walk.scorer.work < effort and fewest > target {
     decreases effort - walk.scorer.work
-    invariant is_permutation(walk.current.order, start) and is_permutation(best, start)
+    invariant is_permutation(walk.current.order, first_order) and is_permutation(best, first_order)
 
     tolerance = random_tolerance(edit rng, F64(walk.scorer.work) / F64(effort))
-    walk.try_move(shop, random_move(edit rng, start.size), tolerance)
+    walk.try_move(shop, random_move(edit rng, first_order.size), tolerance)
     if walk.swaps() < fewest { (best, fewest) = (walk.current.order, walk.swaps()) }
   }
 

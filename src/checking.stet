@@ -1,6 +1,6 @@
 // Refuses a starting rack that can't be, and jobs that don't fit in it.
 
-import ./rules { Job, Rack, without_repeats }
+import ./rules { Job, Rack, without_duplicates }
 
 pub type RackFault = no_such_place | in_two_places | pinned_but_absent
 
@@ -68,7 +68,7 @@ pub fn misfits(start: Rack, jobs: [Job], places: Size) -> List<Misfit> {
     tool_count = job.tool_count()
     used = rules.different_tools(job.tools.filter(tool => pins.has(tool)))
     proof {
-      spec also_used = without_repeats(start.pinned).filter(pin => job.tools.has(pin))
+      spec also_used = without_duplicates(start.pinned).filter(pin => job.tools.has(pin))
       pigeonhole(used, tool => tool, also_used)
       pigeonhole(also_used, tool => tool, used)
     }

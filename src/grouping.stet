@@ -104,12 +104,15 @@ pub spec fn Groups.are_for(self, shop: Workshop) -> Bool {
   shop.can_order(@leaders)
     and @leader_of.size == shop.needs.size
     and (every leader in @leaders { not is_repeat(leader, shop.jobs) })
-    and every job, leader in @leader_of { @leaders.has(leader) and covers(leader, job, shop) }
+    and every job, leader in @leader_of {
+      @leaders.has(leader) and covers_by_number(leader, job, shop)
+    }
 }
 
-spec fn covers(leader: Int, job: Int, shop: Workshop) -> Bool {
-  0 <= leader < shop.needs.size and 0 <= job < shop.needs.size and every tool: Int {
-    if shop.needs[job].has(tool) { shop.needs[leader].has(tool) }
+// Says what `rules.covers` does, but of the workshop's numbered tools, which the code compares.
+spec fn covers_by_number(cover: Int, job: Int, shop: Workshop) -> Bool {
+  0 <= cover < shop.needs.size and 0 <= job < shop.needs.size and every tool: Int {
+    if shop.needs[job].has(tool) { shop.needs[cover].has(tool) }
   }
 }
 
@@ -134,21 +137,21 @@ proof fn new_leader_is_no_repeat(
   shop: Workshop,
 ) {
   require 0 <= at < order.size, is_largest_first(order, shop), leader_of.size == shop.needs.size
-  require every job, leader in leader_of { covers(leader, job, shop) }
+  require every job, leader in leader_of { covers_by_number(leader, job, shop) }
   require every job, leader in leader_of { leaders.has(leader) or order[at..].has(job) }
-  require every leader in leaders { not covers(leader, order[at], shop) }
+  require every leader in leaders { not covers_by_number(leader, order[at], shop) }
   claim not is_repeat(order[at], shop.jobs)
 
   spec job = order[at]
   prove every earlier in 0..job { not rules.covers(earlier, job, shop.jobs) } by {
     if rules.covers(earlier, job, shop.jobs) {
-      covers_by_number(earlier, job, shop)
+      numbering_keeps_cover(earlier, job, shop)
       tool_set.subset_is_no_larger(shop.needs[job], shop.needs[earlier])
     }
   }
 }
 
-proof fn covers_by_number(cover: Int, job: Int, shop: Workshop) {
+proof fn numbering_keeps_cover(cover: Int, job: Int, shop: Workshop) {
   require rules.covers(cover, job, shop.jobs)
-  claim covers(cover, job, shop)
+  claim covers_by_number(cover, job, shop)
 }

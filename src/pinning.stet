@@ -3,25 +3,25 @@
 
 import ./placing
 import ./proofs/pins { are_unpinned }
-import ./rules { Job, Rack, has_no_repeats, without_repeats }
+import ./rules { Job, Rack, has_no_duplicates, without_duplicates }
 
 // Ties are broken by the order of these tools, so it mustn't depend on how the rack was written.
 pub fn unpinned_tools(start: Rack) -> List<Text> {
-  proved require has_no_repeats(start.held())
+  proved require has_no_duplicates(start.held())
     and every tool in start.pinned { start.held().has(tool) }
-  claim has_no_repeats(result) and every tool in result { not start.pinned.has(tool) }
-  claim is_permutation(start.held(), result + without_repeats(start.pinned))
-  claim result.size + without_repeats(start.pinned).size == start.tools.size
+  claim has_no_duplicates(result) and every tool in result { not start.pinned.has(tool) }
+  claim is_permutation(start.held(), result + without_duplicates(start.pinned))
+  claim result.size + without_duplicates(start.pinned).size == start.tools.size
   claim never panics
 
   ordered = placing.in_place_order(start.tools)
   tools = ordered.values()
   proof permutation_of_equal_maps(ordered, start.tools)
   prove is_permutation(tools, start.held())
-  prove has_no_repeats(tools)
+  prove has_no_duplicates(tools)
   kept = without_pins(tools, Set.of(start.pinned))
   prove are_unpinned(kept, start.held(), start.pinned)
-  proof pins.same_members(start.held(), kept + without_repeats(start.pinned))
+  proof pins.same_members(start.held(), kept + without_duplicates(start.pinned))
   kept
 }
 

@@ -1,14 +1,14 @@
 // Gives each tool its place, once it's settled which tools each step takes out and puts in.
 
 import ./proofs/runs
-import ./rules { Job, Placed, Rack, Step, all_placed, are_left_by, has_no_repeats, rack_after }
+import ./rules { Job, Placed, Rack, Step, all_placed, are_left_by, has_no_duplicates, rack_after }
 
 // What each place holds, and where each tool is. Empty places take no memory, however many there
 // are.
-type Layout { tools: Map<Int, Text>, places: Map<Text, Size> }
-  claim @tools.size == @places.size
-  claim every place, tool in @tools { @places.get(tool) is some(found) and found == place }
-  claim every tool, place in @places { @tools.get(place) == tool }
+type Layout { tools: Map<Int, Text>, place_of: Map<Text, Size> }
+  claim @tools.size == @place_of.size
+  claim every place, tool in @tools { @place_of.get(tool) is some(found) and found == place }
+  claim every tool, place in @place_of { @tools.get(place) == tool }
 
 // Returns the steps with their places filled in, and the rack as the last one leaves it.
 pub fn assign_places(
@@ -22,7 +22,7 @@ pub fn assign_places(
   claim all_placed(result.0, start, jobs, places) and are_left_by(result.1.tools, start, result.0)
   claim result.1.pinned == start.pinned
   claim every place, _ in result.1.tools { 0 <= place < places }
-  claim has_no_repeats(result.1.held())
+  claim has_no_duplicates(result.1.held())
   claim never panics
 
   spec planned = steps
@@ -61,9 +61,9 @@ fn Layout.follow(edit self, take step: Step, jobs: [Job], before: ProofOnly<Befo
 
   unload_places = @take_out(step.unload)
   load_places = @put_in(step.load)
-  proof pigeonhole(@places.keys(), tool => tool, step.applied_to(before.rack))
+  proof pigeonhole(@place_of.keys(), tool => tool, step.applied_to(before.rack))
   job_tools =
-    rules.different_tools(jobs[step.job].tools).map(tool => Placed { tool, place: @places[tool] })
+    rules.different_tools(jobs[step.job].tools).map(tool => Placed { tool, place: @place_of[tool] })
   Step { ..step, unload_places, load_places, job_tools }
 }
 
@@ -74,20 +74,20 @@ pub fn in_place_order(tools: Map<Int, Text>) -> Map<Int, Text> {
   Map.of(tools.keys().sorted(), place => (place, tools[place]))
 }
 
-fn Layout.new(start: Rack, size: Size) -> Layout {
-  proved require start.is_possible(size)
-  claim identical(result.tools, start.tools) and result.holds(start.held(), size)
+fn Layout.new(start: Rack, places: Size) -> Layout {
+  proved require start.is_possible(places)
+  claim identical(result.tools, start.tools) and result.holds(start.held(), places)
   claim never panics
 
   Layout {
     tools: start.tools,
-    places: Map.of(start.tools.entry_list(), entry => (entry.value, Size(entry.key))),
+    place_of: Map.of(start.tools.entry_list(), entry => (entry.value, Size(entry.key))),
   }
 }
 
 // Returns the places that the tools were in.
 fn Layout.take_out(edit self, tools: [Text]) -> List<Size> {
-  proved require has_no_repeats(tools) and every tool in tools { @places.has(tool) }
+  proved require has_no_duplicates(tools) and every tool in tools { @place_of.has(tool) }
   claim @has_emptied(old self, tools, result)
   claim never panics
 
@@ -95,10 +95,10 @@ fn Layout.take_out(edit self, tools: [Text]) -> List<Size> {
   for at, tool in tools {
     invariant @has_emptied(old self, tools[..at], emptied)
 
-    place = @places[tool]
+    place = @place_of[tool]
     emptied.push(place)
     @tools.swap_remove(place)
-    @places.swap_remove(tool)
+    @place_of.swap_remove(tool)
   }
 
   emptied
@@ -106,7 +106,7 @@ fn Layout.take_out(edit self, tools: [Text]) -> List<Size> {
 
 // Puts each tool in the lowest empty place, and returns those places.
 fn Layout.put_in(edit self, tools: [Text]) -> List<Size> {
-  proved require has_no_repeats(tools) and every tool in tools { not @places.has(tool) }
+  proved require has_no_duplicates(tools) and every tool in tools { not @place_of.has(tool) }
   claim @has_filled(old self, tools, result)
   claim never panics
 
@@ -118,7 +118,7 @@ fn Layout.put_in(edit self, tools: [Text]) -> List<Size> {
     place = lowest_empty(@tools, place)
     filled.push(place)
     @tools[place] = tool
-    @places[tool] = place
+    @place_of[tool] = place
   }
 
   filled
@@ -147,9 +147,9 @@ fn lowest_empty(tools: Map<Int, Text>, from: Size) -> Size {
 }
 
 // It has just these tools, in places that exist.
-spec fn Layout.holds(self, rack: [Text], size: Int) -> Bool {
-  (every tool in rack { @places.has(tool) })
-    and every tool, place in @places { rack.has(tool) and place < size }
+spec fn Layout.holds(self, rack: [Text], places: Int) -> Bool {
+  (every tool in rack { @place_of.has(tool) })
+    and every tool, place in @place_of { rack.has(tool) and place < places }
 }
 
 spec fn Layout.has_emptied(self, was: Layout, tools: [Text], emptied: [Size]) -> Bool {
@@ -159,13 +159,13 @@ spec fn Layout.has_emptied(self, was: Layout, tools: [Text], emptied: [Size]) ->
       @tools.get(place) == if emptied.has(place) { none } else { was.tools.get(place) }
     })
     and every tool: Text {
-      @places.get(tool) == if tools.has(tool) { none } else { was.places.get(tool) }
+      @place_of.get(tool) == if tools.has(tool) { none } else { was.place_of.get(tool) }
     }
 }
 
 spec fn Layout.has_filled(self, was: Layout, tools: [Text], filled: [Size]) -> Bool {
   filled.size == tools.size
-    and has_no_repeats(filled)
+    and has_no_duplicates(filled)
     and (every at, place in filled {
       place < @tools.size
         and not was.tools.has(place)
@@ -177,5 +177,7 @@ spec fn Layout.has_filled(self, was: Layout, tools: [Text], filled: [Size]) -> B
     and (every place: Size {
       filled.has(place) or @tools.get(place) == was.tools.get(place)
     })
-    and every tool: Text { tools.has(tool) or @places.get(tool) == was.places.get(tool) }
+    and every tool: Text {
+      tools.has(tool) or @place_of.get(tool) == was.place_of.get(tool)
+    }
 }

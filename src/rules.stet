@@ -11,11 +11,11 @@ pub fn Job.tool_count(self) -> Size {
 
 // Each of the tools once, in the order that they're listed.
 pub fn different_tools(tools: [Text]) -> List<Text> {
-  claim result == without_repeats(tools)
+  claim result == without_duplicates(tools)
 
   var seen = Set<Text>()
   for at, tool in tools {
-    invariant seen.keys() == without_repeats(tools[..at])
+    invariant seen.keys() == without_duplicates(tools[..at])
 
     seen.add(tool)
   }
@@ -24,23 +24,23 @@ pub fn different_tools(tools: [Text]) -> List<Text> {
 }
 
 // The claims count a job's tools this way, so that they don't take `tool_count` on trust.
-pub spec fn Job.places_needed(self) -> Int { without_repeats(@tools).size }
+pub spec fn Job.places_needed(self) -> Int { without_duplicates(@tools).size }
 
 pub spec fn Job.unused_pins(self, pinned: [Text]) -> Int {
-  without_repeats(pinned).count(pin => not @tools.has(pin))
+  without_duplicates(pinned).count(pin => not @tools.has(pin))
 }
 
 pub spec fn Job.fits(self, pinned: [Text], places: Int) -> Bool {
   @places_needed() + @unused_pins(pinned) <= places
 }
 
-pub spec fn without_repeats(tools: [Text]) -> [Text] {
-  claim has_no_repeats(result) and result.size <= tools.size
+pub spec fn without_duplicates(tools: [Text]) -> [Text] {
+  claim has_no_duplicates(result) and result.size <= tools.size
   claim every tool in result { tools.has(tool) }
   claim every tool in tools { result.has(tool) }
 
   last = tools.last() else return []
-  before = without_repeats(tools[..tools.size - 1])
+  before = without_duplicates(tools[..tools.size - 1])
   if before.has(last) { before } else { before + [last] }
 }
 
@@ -66,7 +66,7 @@ pub data Rack {
   pinned: List<Text> = [],
 }
 
-pub spec fn has_no_repeats<T: Exact>(items: [T]) -> Bool { items.all_distinct(item => item) }
+pub spec fn has_no_duplicates<T: Exact>(items: [T]) -> Bool { items.all_distinct(item => item) }
 
 pub spec fn Step.applied_to(self, rack: [Text]) -> [Text] {
   rack.filter(tool => not @unload.has(tool)) + @load
@@ -82,8 +82,8 @@ pub spec fn rack_after(start: [Text], steps: [Step]) -> [Text] {
 // finds all its tools. The unloading comes first, so the rack is never fuller than at the end.
 pub spec fn Step.works_on(self, rack: [Text], jobs: [Job], places: Int) -> Bool {
   @job < jobs.size
-    and has_no_repeats(@unload)
-    and has_no_repeats(@load)
+    and has_no_duplicates(@unload)
+    and has_no_duplicates(@load)
     and (every tool in @unload { rack.has(tool) })
     and (every tool in @load { not rack.has(tool) })
     and (every tool in jobs[@job].tools { @applied_to(rack).has(tool) })
@@ -175,7 +175,7 @@ pub spec fn Rack.held(self) -> [Text] { @tools.entry_list().map(entry => entry.v
 
 pub spec fn Rack.is_possible(self, places: Int) -> Bool {
   (every place, _ in @tools { 0 <= place < places })
-    and has_no_repeats(@held())
+    and has_no_duplicates(@held())
     and every tool in @pinned { @held().has(tool) }
 }
 
@@ -263,7 +263,7 @@ pub spec fn Step.finds_empty(self, place: Size, loaded: Int, start: Rack, earlie
 // The step gives each of its job's tools once, with the place where it is after the steps so far.
 pub spec fn Step.locates_tools(self, start: Rack, so_far: [Step], jobs: [Job]) -> Bool {
   @job < jobs.size
-    and @job_tools.map(placed => placed.tool) == without_repeats(jobs[@job].tools)
+    and @job_tools.map(placed => placed.tool) == without_duplicates(jobs[@job].tools)
     and every placed in @job_tools { tool_at(placed.place, start, so_far) == placed.tool }
 }
 
@@ -290,8 +290,8 @@ pub spec fn have_same_changes(steps: [Step], others: [Step]) -> Bool {
 
 pub proof fn set_counts_each_once(set: Set<Text>, tools: [Text]) {
   require (every tool in set { tools.has(tool) }), every tool in tools { set.has(tool) }
-  claim set.size == without_repeats(tools).size
+  claim set.size == without_duplicates(tools).size
 
-  pigeonhole(set.keys(), tool => tool, without_repeats(tools))
-  pigeonhole(without_repeats(tools), tool => tool, set.keys())
+  pigeonhole(set.keys(), tool => tool, without_duplicates(tools))
+  pigeonhole(without_duplicates(tools), tool => tool, set.keys())
 }

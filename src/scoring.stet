@@ -9,7 +9,7 @@ part proofs/scoring
 
 import ./proofs/forced { cost_from, forced_swaps, is_present_in }
 import ./proofs/rivals { is_in_run, run_size }
-import ./rules { has_no_repeats, is_needed }
+import ./rules { has_no_duplicates, is_needed }
 import ./tool_set { ToolSet }
 import ./workshop { Workshop, has_numbers_of }
 

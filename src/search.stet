@@ -38,8 +38,8 @@ pub fn better_order(shop: Workshop, to_beat: Int, least: Int, effort: Size, seed
   claim never panics
 
   groups = Groups.new(shop)
-  start = greedy.order(shop, groups.leaders)
-  var best = better_of(shop, start, groups.leaders_as_listed(shop))
+  greedy_order = greedy.order(shop, groups.leaders)
+  var best = better_of(shop, greedy_order, groups.leaders_as_listed(shop))
   var lower_bound = max(least, bounds.by_neighbors(shop, groups.leaders))
 
   // A round's course depends on its effort, and a large one can take far longer to meet the bound
@@ -52,7 +52,7 @@ pub fn better_order(shop: Workshop, to_beat: Int, least: Int, effort: Size, seed
     if swaps_of(shop, best) <= lower_bound { break }
     exact = exhaustive.raise_bound(shop, groups.leaders, lower_bound, allowed / 2)
     lower_bound = exact.lower_bound
-    searched = exact.best else annealing.improve(shop, start, lower_bound, allowed / 2, seed)
+    searched = exact.best else annealing.improve(shop, greedy_order, lower_bound, allowed / 2, seed)
     best = better_of(shop, searched, best)
   }
 

@@ -8,7 +8,7 @@ part proofs/swapping, proofs/wanted
 import ./proofs/forced { forced_swaps }
 import ./proofs/runs
 import ./rules {
-  Job, Step, all_work, follows, has_no_repeats, is_needed, is_needed_in, rack_after, swaps_in,
+  Job, Step, all_work, follows, has_no_duplicates, is_needed, is_needed_in, rack_after, swaps_in,
 }
 import ./timetable { Timetable }
 
@@ -20,7 +20,7 @@ pub fn steps_for(
   wanted: [Text] = [],
 ) -> List<Step> {
   proved require every job in order { job < jobs.size and jobs[job].places_needed() <= places }
-  proved require has_no_repeats(start) and start.size <= places
+  proved require has_no_duplicates(start) and start.size <= places
   claim follows(result, order) and all_work(result, start, jobs, places)
   claim rules.changes_only_as_needed(result, start, jobs, places)
   claim every step in result { step.unload.size <= jobs[step.job].tools.size }
@@ -90,7 +90,7 @@ fn course_for(
   comes_first: Bool,
 ) -> Course {
   proved require every job in order { job < jobs.size and jobs[job].places_needed() <= places }
-  proved require has_no_repeats(start) and start.size <= places and uses.is_for(jobs, order)
+  proved require has_no_duplicates(start) and start.size <= places and uses.is_for(jobs, order)
   claim follows(result.steps, order) and all_work(result.steps, start, jobs, places)
   claim rules.changes_only_as_needed(result.steps, start, jobs, places)
   claim every step in result.steps { step.unload.size <= jobs[step.job].tools.size }
@@ -103,7 +103,7 @@ fn course_for(
   var steps = List<Step>(), rack = copy start
   for turn in 0..order.size {
     invariant steps.size == turn and every earlier, step in steps { step.job == order[earlier] }
-    invariant rack == rack_after(start, steps) and has_no_repeats(rack) and rack.size <= places
+    invariant rack == rack_after(start, steps) and has_no_duplicates(rack) and rack.size <= places
     invariant rules.all_spare_wanted(steps, start, wanted, [], jobs, order)
 
     // This is all that `stays_ahead` needs to know about how the steps were chosen.
@@ -129,10 +129,10 @@ fn step_at(
 ) -> Step {
   proved require turn < order.size and order[turn] < jobs.size
   proved require jobs[order[turn]].places_needed() <= places
-  proved require has_no_repeats(rack) and rack.size <= places
+  proved require has_no_duplicates(rack) and rack.size <= places
   proved require uses.is_for(jobs, order)
   claim result.job == order[turn] and result.works_on(rack, jobs, places)
-  claim has_no_repeats(result.applied_to(rack))
+  claim has_no_duplicates(result.applied_to(rack))
   claim result.unload.size <= jobs[order[turn]].tools.size
   claim every tool in result.load { jobs[order[turn]].tools.has(tool) }
   claim result.unload.size == 0 or result.applied_to(rack).size == places
@@ -141,16 +141,16 @@ fn step_at(
 
   needed = Set.of(jobs[order[turn]].tools).keys()
   load = without(needed, rack)
-  proof pigeonhole(needed, tool => tool, rules.without_repeats(jobs[order[turn]].tools))
+  proof pigeonhole(needed, tool => tool, rules.without_duplicates(jobs[order[turn]].tools))
   unload = first_to_go(rack, max(rack.size + load.size - places, 0), uses, turn, preference)
   step = Step { job: order[turn], unload, load }
 
   // The job loses none of its tools, since that would take a full rack of others that it needs too.
   proof {
-    prove has_no_repeats(needed)
+    prove has_no_duplicates(needed)
     prove every tool in needed { jobs[order[turn]].tools.has(tool) }
     prove every tool in jobs[order[turn]].tools { needed.has(tool) }
-    pigeonhole(needed, tool => tool, rules.without_repeats(jobs[order[turn]].tools))
+    pigeonhole(needed, tool => tool, rules.without_duplicates(jobs[order[turn]].tools))
     applying(step, rack)
     prove every out in step.unload { not needed.has(out) } by {
       if needed.has(out) {
@@ -188,8 +188,8 @@ fn first_to_go(
   turn: Size,
   preference: Preference,
 ) -> List<Text> {
-  proved require has_no_repeats(rack) and count <= rack.size
-  claim result.size == count and has_no_repeats(result)
+  proved require has_no_duplicates(rack) and count <= rack.size
+  claim result.size == count and has_no_duplicates(result)
   claim every out in result { rack.has(out) }
   claim every out in result {
     every tool in rack {
@@ -215,9 +215,9 @@ fn Preference.rank(self, tool: Text, uses: Timetable, turn: Size) -> (Bool, Size
   (@comes_first and is_unwanted and next_use > turn, next_use, is_unwanted)
 }
 
-fn without(tools: [Text], unwanted: [Text]) -> List<Text> {
-  claim result == tools.filter(tool => not unwanted.has(tool))
+fn without(tools: [Text], excluded: [Text]) -> List<Text> {
+  claim result == tools.filter(tool => not excluded.has(tool))
 
-  unwanted_set = Set.of(unwanted)
-  tools.filter(tool => not unwanted_set.has(tool))
+  excluded_set = Set.of(excluded)
+  tools.filter(tool => not excluded_set.has(tool))
 }

@@ -1,6 +1,6 @@
 // The jobs and the rack in the form that the searches use, with a number for each tool.
 
-import ./rules { Job, has_no_repeats }
+import ./rules { Job, has_no_duplicates }
 import ./tool_set { ToolSet }
 
 // The sets have a bit for each job and tool, and this many would fill 128 pebibytes. So the limit
@@ -19,7 +19,7 @@ pub type Workshop {
   pub readonly jobs: ProofOnly<List<Job>>,
 }
   // No tool has two numbers, and no need is made up. That's all that a lower bound relies on.
-  claim @needs.size == @jobs.size and has_no_repeats(@tools)
+  claim @needs.size == @jobs.size and has_no_duplicates(@tools)
   claim every tool in @tools { @start.has(tool) or @jobs.any(job => job.tools.has(tool)) }
   claim @start.size <= @places
   claim every number: Int {
@@ -61,7 +61,7 @@ pub fn Workshop.new(start: [Text], jobs: [Job], places: Size) -> Workshop {
 }
 
 pub fn all_tools(start: [Text], jobs: [Job]) -> List<Text> {
-  claim result.size <= start.size + jobs.sum(job => job.tools.size) and has_no_repeats(result)
+  claim result.size <= start.size + jobs.sum(job => job.tools.size) and has_no_duplicates(result)
   claim every tool: Text {
     result.has(tool) == (start.has(tool) or jobs.any(job => job.tools.has(tool)))
   }
@@ -87,7 +87,7 @@ pub fn Workshop.listed_order(self) -> List<Size> { List.filled_by(@needs.size, j
 pub fn Workshop.no_tools(self) -> ToolSet { ToolSet.empty(@tools.size) }
 
 fn numbers_of(tools: [Text]) -> Map<Text, Size> {
-  proved require has_no_repeats(tools)
+  proved require has_no_duplicates(tools)
   claim result.size == tools.size
   claim every tool, number in result { tools.get(number) == tool }
   claim every tool in tools { result.has(tool) }

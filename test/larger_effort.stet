@@ -43,9 +43,9 @@ fn Day.is_solved_by(self, effort: Size) -> Bool {
 }
 
 fn plan_all(days: [Day], effort: Size) -> (List<Counts>, Duration) {
-  start = Clock.monotonic()
+  began = Clock.monotonic()
   counts = days.map(day => day.counts(effort))
-  (counts, Clock.monotonic() - start)
+  (counts, Clock.monotonic() - began)
 }
 
 fn check(days: [Day], enough: Size, larger_efforts: [Size]) {

@@ -18,10 +18,10 @@ fn sliding_jobs(window: Size, batch: Size, stride: Size) -> List<Job> {
 }
 
 fn time_to_plan(jobs: [Job], options: Options) -> Duration {
-  start = Clock.monotonic()
+  began = Clock.monotonic()
   plan = rack.plan(jobs, places, options)
   if not plan.order().is_sorted() { panic("the jobs should stay as they're listed") }
-  Clock.monotonic() - start
+  Clock.monotonic() - began
 }
 
 fn check_time(shape: Str, jobs: [Job], options: Options, limit: Duration) {

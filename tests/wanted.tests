@@ -56,7 +56,7 @@ test "a tool that's pinned twice takes one place, and is still pinned twice at t
   expect plan.swaps == 2 and plan.final_rack == rack_of("white red gold", ["white", "white"])
 }
 
-test "the list may be long, repeat itself and name tools that never turn up" {
+test "the list may be long, have duplicates and name tools that never turn up" {
   jobs = [job_of("A", "blue")]
   plan = rack.plan_from(rack_of("red"), jobs, 3, wanted: ["gold", "gold", "silver", "pink", "red"])
   expect told(jobs, plan.steps) == ["+blue@1 A: blue@1"]
@@ -169,7 +169,7 @@ test "the list changes no order or count, and as many wanted tools are left as c
     best = model.best_outcome(plan.order().map(job => needs[job]), places, held, pinned, wanted)
     expect best == Outcome { swaps: plan.swaps, wanted_left }
 
-    // Order, repeats, pinned tools and tools that never turn up all mean nothing.
+    // Order, duplicates, pinned tools and tools that never turn up all mean nothing.
     ignored = start.pinned + ["other"]
     expect rack.plan_from(start, jobs, places, options, ignored + names.reversed() + names) == plan
     expect rack.plan_from(start, jobs, places, options, ignored) == plain

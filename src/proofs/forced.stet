@@ -2,7 +2,8 @@
 // proved to give this number, which is how the search's scores come to say something about a plan.
 
 import ../rules {
-  Job, Step, all_work, follows, has_no_repeats, is_needed, is_needed_in, swaps_in, without_repeats,
+  Job, Step, all_work, follows, has_no_duplicates, is_needed, is_needed_in, swaps_in,
+  without_duplicates,
 }
 import ./runs
 
@@ -71,7 +72,7 @@ pub spec fn is_present_in(
 pub spec fn tools_in(from: Int, to: Int, start: [Text], jobs: [Job], order: [Size]) -> [Text] {
   opaque
 
-  claim has_no_repeats(result)
+  claim has_no_duplicates(result)
   claim every tool in result { is_present_in(tool, from, to, start, jobs, order) }
 
   all_tools(start, jobs).filter(tool => is_present_in(tool, from, to, start, jobs, order))
@@ -80,14 +81,14 @@ pub spec fn tools_in(from: Int, to: Int, start: [Text], jobs: [Job], order: [Siz
 spec fn all_tools(start: [Text], jobs: [Job]) -> [Text] {
   opaque
 
-  claim has_no_repeats(result)
+  claim has_no_duplicates(result)
   claim every job in jobs {
     every tool in job.tools { result.has(tool) }
   }
 
   claim every tool in start { result.has(tool) }
 
-  without_repeats(jobs.flat_map(job => job.tools) + start)
+  without_duplicates(jobs.flat_map(job => job.tools) + start)
 }
 
 pub proof fn are_among_tools_in(
@@ -98,7 +99,7 @@ pub proof fn are_among_tools_in(
   jobs: [Job],
   order: [Size],
 ) {
-  require has_no_repeats(tools),
+  require has_no_duplicates(tools),
     every tool in tools { is_present_in(tool, from, to, start, jobs, order) }
   claim tools.size <= tools_in(from, to, start, jobs, order).size
 
@@ -290,7 +291,7 @@ pub proof fn covered_costs_no_more(
         are_among_tools_in(tools, from, end, start, jobs, leaders)
         last_run_is_costliest(end, start, jobs, leaders, places)
       } else {
-        pigeonhole(tools, tool => tool, without_repeats(jobs[leaders[end - 1]].tools))
+        pigeonhole(tools, tool => tool, without_duplicates(jobs[leaders[end - 1]].tools))
       }
     }
   }

@@ -3,7 +3,7 @@
 
 import ../rules {
   Job, Rack, Step, all_work, changes_only_as_needed, is_workable, keeps_pins, rack_after,
-  without_repeats,
+  without_duplicates,
 }
 import ./runs
 
@@ -17,9 +17,9 @@ pub spec fn are_unpinned(kept: [Text], tools: [Text], pinned: [Text]) -> Bool {
 pub spec data Rest { start: List<Text>, jobs: List<Job>, places: Int }
 
 pub spec fn Rest.is_of(self, start: Rack, jobs: [Job], places: Int) -> Bool {
-  is_permutation(start.held(), @start + without_repeats(start.pinned))
+  is_permutation(start.held(), @start + without_duplicates(start.pinned))
     and (every tool in @start { not start.pinned.has(tool) })
-    and @places == places - without_repeats(start.pinned).size
+    and @places == places - without_duplicates(start.pinned).size
     and @jobs.size == jobs.size
     and every index, job in jobs { are_unpinned(@jobs[index].tools, job.tools, start.pinned) }
 }
@@ -188,7 +188,7 @@ proof fn racks_differ_by_pins(
   require rest.is_of(start, jobs, places), keeps_pins(steps, start.pinned), 0 <= done <= steps.size
   decreases done
 
-  spec pins = without_repeats(start.pinned)
+  spec pins = without_duplicates(start.pinned)
   spec whole = rack_after(start.held(), steps[..done])
   spec part = rack_after(rest.start, steps[..done])
 
@@ -217,12 +217,12 @@ proof fn step_passes_pins_by(step: Step, whole: [Text], part: [Text], pins: [Tex
 // A job that fits beside the pins fits in the rest of the rack, and no other does.
 pub proof fn fits_in_rest(kept: [Text], job: Job, pinned: [Text]) {
   require are_unpinned(kept, job.tools, pinned)
-  claim without_repeats(kept).size + without_repeats(pinned).size
+  claim without_duplicates(kept).size + without_duplicates(pinned).size
     == job.places_needed() + job.unused_pins(pinned)
 
-  spec unused = without_repeats(pinned).filter(pin => not job.tools.has(pin))
-  spec by_job = without_repeats(job.tools) + unused
-  spec by_pins = without_repeats(kept) + without_repeats(pinned)
+  spec unused = without_duplicates(pinned).filter(pin => not job.tools.has(pin))
+  spec by_job = without_duplicates(job.tools) + unused
+  spec by_pins = without_duplicates(kept) + without_duplicates(pinned)
   pigeonhole(by_job, tool => tool, by_pins)
   pigeonhole(by_pins, tool => tool, by_job)
 }
@@ -236,8 +236,8 @@ pub proof fn every_job_fits(steps: [Step], job: Size, start: Rack, jobs: [Job], 
   pigeonhole_in_range(steps, step => step.job, 0, steps.size)
   if steps.find_where(step => step.job == job) is some(turn) {
     loses_no_pins(steps, turn + 1, start.held(), start.pinned)
-    spec unused = without_repeats(start.pinned).filter(pin => not jobs[job].tools.has(pin))
-    spec tools = without_repeats(jobs[job].tools) + unused
+    spec unused = without_duplicates(start.pinned).filter(pin => not jobs[job].tools.has(pin))
+    spec tools = without_duplicates(jobs[job].tools) + unused
     pigeonhole(tools, tool => tool, rack_after(start.held(), steps[..turn + 1]))
   }
 }
@@ -295,7 +295,7 @@ proof fn stays_in_place(
 }
 
 pub proof fn same_members(a: [Text], b: [Text]) {
-  require rules.has_no_repeats(a), rules.has_no_repeats(b)
+  require rules.has_no_duplicates(a), rules.has_no_duplicates(b)
   require (every tool in a { b.has(tool) }), every tool in b { a.has(tool) }
   claim is_permutation(a, b)
 }

@@ -1,6 +1,6 @@
 // Facts about a rival that keeps the listed order, but may leave out the repeats.
 
-import ../rules { Job, Step, covers, has_no_repeats, is_repeat, skips_only_repeats, swaps_in }
+import ../rules { Job, Step, covers, has_no_duplicates, is_repeat, skips_only_repeats, swaps_in }
 import ./forced { forced_swaps }
 import ./runs
 
@@ -44,7 +44,7 @@ pub proof fn all_tools_force_swaps(
 ) {
   require skips_only_repeats(rival, start, jobs, places),
     start.size <= places,
-    has_no_repeats(tools)
+    has_no_duplicates(tools)
   require every tool in tools { start.has(tool) or jobs.any(job => job.tools.has(tool)) }
   claim swaps_in(rival) >= tools.size - places
 

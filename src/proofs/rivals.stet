@@ -1,7 +1,7 @@
 // Facts about a rival, which is any workable list of steps, in any order. A lower bound is proved
 // by showing that every rival makes that many swaps.
 
-import ../rules { Job, Step, has_no_repeats, is_workable, swaps_in }
+import ../rules { Job, Step, has_no_duplicates, is_workable, swaps_in }
 import ../tool_set { ToolSet }
 import ../workshop { Workshop }
 import ./forced
@@ -84,7 +84,7 @@ pub proof fn all_tools_force_swaps(
   jobs: [Job],
   places: Int,
 ) {
-  require is_workable(rival, start, jobs, places), start.size <= places, has_no_repeats(tools)
+  require is_workable(rival, start, jobs, places), start.size <= places, has_no_duplicates(tools)
   require every tool in tools { start.has(tool) or jobs.any(job => job.tools.has(tool)) }
   claim swaps_in(rival) >= tools.size - places
 
@@ -129,7 +129,7 @@ pub proof fn run_size_forces_swaps(
     }
   }
 
-  prove has_no_repeats(numbers)
+  prove has_no_duplicates(numbers)
   runs.run_forces_swaps(
     rival,
     numbers.map(tool => shop.tools[tool]),

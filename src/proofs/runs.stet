@@ -2,7 +2,9 @@
 // tools than fit, each extra tool costs a swap between the first job of the run and the last. A run
 // may begin at turn -1, with the starting tools.
 
-import ../rules { Job, Step, all_work, follows, has_no_repeats, is_needed_in, rack_after, swaps_in }
+import ../rules {
+  Job, Step, all_work, follows, has_no_duplicates, is_needed_in, rack_after, swaps_in,
+}
 
 pub proof fn run_forces_swaps(
   steps: [Step],
@@ -17,7 +19,7 @@ pub proof fn run_forces_swaps(
   require all_work(steps, start, jobs, places),
     follows(steps, order),
     -1 <= first <= last < steps.size
-  require has_no_repeats(tools), last >= 0 or start.size <= places
+  require has_no_duplicates(tools), last >= 0 or start.size <= places
   require every tool in tools {
     rack_after(start, steps[..first + 1]).has(tool)
       or is_needed_in(tool, first, last + 1, jobs, order)

@@ -57,7 +57,7 @@ proof fn numbers_count_tools(first: Int, last: Int, order: [Size], shop: Worksho
   }
 
   spec names = numbers.map(number => shop.tools[number])
-  prove has_no_repeats(numbers)
+  prove has_no_duplicates(numbers)
   forced.are_among_tools_in(names, first, last + 1, shop.start, shop.jobs, order)
 
   spec tools = forced.tools_in(first, last + 1, shop.start, shop.jobs, order)

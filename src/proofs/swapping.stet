@@ -2,10 +2,10 @@ part of swapping
 
 // What a step does to the rack's size and contents.
 proof fn applying(step: Step, rack: [Text]) {
-  require has_no_repeats(rack), has_no_repeats(step.unload), has_no_repeats(step.load)
+  require has_no_duplicates(rack), has_no_duplicates(step.unload), has_no_duplicates(step.load)
   require every tool in step.unload { rack.has(tool) }
   require every tool in step.load { not rack.has(tool) }
-  claim has_no_repeats(step.applied_to(rack))
+  claim has_no_duplicates(step.applied_to(rack))
   claim step.applied_to(rack).size == rack.size - step.unload.size + step.load.size
 
   spec leaving = rack.filter(tool => step.unload.has(tool))
@@ -46,12 +46,12 @@ spec fn all_keep_soonest(
   }
 }
 
-proof fn rack_has_no_repeats(steps: [Step], done: Int, start: [Text], jobs: [Job], places: Int) {
-  require all_work(steps, start, jobs, places), has_no_repeats(start), 0 <= done <= steps.size
+proof fn rack_has_no_duplicates(steps: [Step], done: Int, start: [Text], jobs: [Job], places: Int) {
+  require all_work(steps, start, jobs, places), has_no_duplicates(start), 0 <= done <= steps.size
   decreases done
-  claim has_no_repeats(rack_after(start, steps[..done]))
+  claim has_no_duplicates(rack_after(start, steps[..done]))
 
-  if done > 0 { rack_has_no_repeats(steps, done - 1, start, jobs, places) }
+  if done > 0 { rack_has_no_duplicates(steps, done - 1, start, jobs, places) }
 }
 
 // Keeping the tools that are needed soonest makes only the swaps that are forced. After `done`
@@ -70,8 +70,8 @@ proof fn stays_ahead(
   require follows(steps, order),
     all_work(steps, start, jobs, places),
     all_keep_soonest(steps, start, jobs, order, places)
-  require 0 <= done <= end <= order.size, has_no_repeats(lacking)
-  require has_no_repeats(start), start.size <= places
+  require 0 <= done <= end <= order.size, has_no_duplicates(lacking)
+  require has_no_duplicates(start), start.size <= places
   require every tool in lacking {
     not rack_after(start, steps[..done]).has(tool) and is_needed_in(tool, done, end, jobs, order)
   }
@@ -92,7 +92,7 @@ proof fn stays_ahead(
     spec step = steps[turn]
     spec rack = rack_after(start, steps[..turn])
     prove step.works_on(rack, jobs, places) and keeps_soonest(step, rack, turn, jobs, order, places)
-    rack_has_no_repeats(steps, turn, start, jobs, places)
+    rack_has_no_duplicates(steps, turn, start, jobs, places)
     applying(step, rack)
     stays_ahead(steps, turn, done, step.load, start, jobs, order, places)
     forced.last_run_is_costliest(done, start, jobs, order, places)

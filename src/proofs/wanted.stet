@@ -16,7 +16,7 @@ proof fn leaves_most(
   require all_keep_soonest(steps, start, jobs, order, places)
   require rules.all_spare_wanted(steps, start, wanted, [], jobs, order)
   require follows(rival, order), all_work(rival, start, jobs, places)
-  require has_no_repeats(start), start.size <= places
+  require has_no_duplicates(start), start.size <= places
   claim rules.leaves_as_many(steps, rival, start, wanted)
 
   spec lacking = absent(wanted, rack_after(start, steps))
@@ -25,23 +25,23 @@ proof fn leaves_most(
     steps, order.size, lacking, rival, missed, wanted, start, jobs, order, places,
   )
   stays_full(steps, steps.size, start, jobs, order, places)
-  rack_has_no_repeats(rival, rival.size, start, jobs, places)
+  rack_has_no_duplicates(rival, rival.size, start, jobs, places)
 
   // The steps lack no more wanted tools than the rival misses, so they leave no fewer.
   each_is_left_or_absent(wanted, rack_after(start, steps))
 }
 
 spec fn absent(wanted: [Text], rack: [Text]) -> [Text] {
-  rules.without_repeats(wanted).filter(tool => not rack.has(tool))
+  rules.without_duplicates(wanted).filter(tool => not rack.has(tool))
 }
 
 proof fn each_is_left_or_absent(wanted: [Text], rack: [Text]) {
-  require has_no_repeats(rack)
+  require has_no_duplicates(rack)
   claim rack.count(tool => wanted.has(tool)) + absent(wanted, rack).size
-    == rules.without_repeats(wanted).size
+    == rules.without_duplicates(wanted).size
 
   spec by_rack = rack.filter(tool => wanted.has(tool))
-  spec by_list = rules.without_repeats(wanted).filter(tool => rack.has(tool))
+  spec by_list = rules.without_duplicates(wanted).filter(tool => rack.has(tool))
   pigeonhole(by_rack, tool => tool, by_list)
   pigeonhole(by_list, tool => tool, by_rack)
 }
@@ -56,7 +56,7 @@ proof fn stays_full(
   places: Int,
 ) {
   require all_work(steps, start, jobs, places), all_keep_soonest(steps, start, jobs, order, places)
-  require has_no_repeats(start), 0 <= done <= steps.size
+  require has_no_duplicates(start), 0 <= done <= steps.size
   decreases done
   claim swaps_in(steps[..done]) == 0 or rack_after(start, steps[..done]).size >= places
 
@@ -82,10 +82,10 @@ proof fn stays_ahead_to_the_end(
   require all_keep_soonest(steps, start, jobs, order, places)
   require rules.all_spare_wanted(steps, start, wanted, [], jobs, order)
   require follows(rival, order), all_work(rival, start, jobs, places)
-  require has_no_repeats(start),
+  require has_no_duplicates(start),
     start.size <= places,
     0 <= done <= order.size,
-    has_no_repeats(lacking)
+    has_no_duplicates(lacking)
   require every tool in wanted { rack_after(start, rival).has(tool) or missed.has(tool) }
   require every tool in lacking {
     not rack_after(start, steps[..done]).has(tool)
@@ -103,7 +103,7 @@ proof fn stays_ahead_to_the_end(
     spec step = steps[turn]
     spec rack = rack_after(start, steps[..turn])
     prove step.works_on(rack, jobs, places) and keeps_soonest(step, rack, turn, jobs, order, places)
-    rack_has_no_repeats(steps, turn, start, jobs, places)
+    rack_has_no_duplicates(steps, turn, start, jobs, places)
     applying(step, rack)
     if lacking.any(tool => step.unload.has(tool)) {
       // The step took out one of them, so all that it kept is wanted or needed too.
@@ -153,7 +153,7 @@ proof fn rival_pays_or_misses(
   places: Int,
 ) {
   require follows(rival, order), all_work(rival, start, jobs, places), start.size <= places
-  require -1 <= first < order.size, has_no_repeats(tools)
+  require -1 <= first < order.size, has_no_duplicates(tools)
   require every tool in wanted { rack_after(start, rival).has(tool) or missed.has(tool) }
   require every tool in tools {
     wanted.has(tool) or forced.is_present_in(tool, first, order.size, start, jobs, order)
