@@ -22,6 +22,8 @@ pub type Job = rules.Job
 pub type Step = rules.Step
 pub type Placed = rules.Placed
 pub type Rack = rules.Rack
+pub type TooManyTools = checking.TooManyTools
+pub type Oversized = checking.Oversized
 pub type ImpossibleRack = checking.ImpossibleRack
 pub type RackFault = checking.RackFault
 pub type NoRoom = checking.NoRoom
@@ -52,20 +54,6 @@ pub fn Plan.order(self) -> List<Size> {
   @steps.map(step => step.job)
 }
 
-// A job that needs more tools than the rack holds. `job` is its position in the caller's list.
-pub data Oversized { job: Size, name: Text, tool_count: Size }
-
-// This is how `plan` reports a `NoRoom`. It's a type of its own, with no count of pins, since a new
-// field here or in `Oversized` would stop a caller's patterns from building.
-pub data TooManyTools { places: Size, jobs: List<Oversized> }
-
-TooManyTools is Shown {
-  fn text(self) -> Text {
-    needs = @jobs.map(job => "\"{job.name}\" needs {job.tool_count}").join(", ")
-    "the rack holds {@places.with_noun("tool", "tools")}, but {needs}"
-  }
-}
-
 // Orders the jobs, and plans their swaps, for a rack that has this many places and starts empty.
 // Tools that aren't `wanted` are taken out first, and within each kind, the one that's needed last.
 // If that would cost a swap, or leave fewer wanted tools, the list only breaks ties.
@@ -74,7 +62,7 @@ pub fn plan(jobs: [Job], places: Size, options: Options = Options {}, wanted: [T
   // The jobs are refused just when one of them needs more tools than fit, and those are named.
   claim fails == jobs.any(job => job.places_needed() > places)
   claim if fails TooManyTools(problem) {
-    problem.places == places and names_oversized(problem.jobs, jobs, places)
+    problem.places == places and checking.names_oversized(problem.jobs, jobs, places)
   }
 
   // Jobs that somebody could do in this rack are never refused.
@@ -156,11 +144,7 @@ pub fn plan(jobs: [Job], places: Size, options: Options = Options {}, wanted: [T
 
   plan_from(Rack {}, jobs, places, options, wanted) catch e {
     NoRoom(problem) = e else never
-    oversized = problem.jobs.map(misfit => {
-      Oversized { job: misfit.job, name: misfit.name, tool_count: misfit.tool_count }
-    })
-
-    fail TooManyTools { places, jobs: oversized }
+    fail checking.as_too_many_tools(problem)
   }
 }
 
@@ -485,19 +469,4 @@ spec fn Plan.scores_like(self, other: Plan) -> Bool {
   @steps.map(step => step.job) == other.steps.map(step => step.job)
     and @swaps == other.swaps
     and @lower_bound == other.lower_bound
-}
-
-// The list has each job that doesn't fit, with its name and its number of tools, and no others.
-// Each is there once, and they're in the caller's order.
-spec fn names_oversized(named: [Oversized], jobs: [Job], places: Int) -> Bool {
-  (every entry in named {
-    jobs.get(entry.job) is some(job)
-      and entry.name == job.name
-      and entry.tool_count == job.places_needed()
-      and entry.tool_count > places
-  })
-    and (every at in 1..named.size { named[at - 1].job < named[at].job })
-    and every index, job in jobs {
-      job.places_needed() <= places or any entry in named { entry.job == index }
-    }
 }

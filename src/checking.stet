@@ -33,6 +33,33 @@ pub NoRoom is Shown {
   }
 }
 
+// A job that needs more tools than the rack holds. `job` is its position in the caller's list.
+pub data Oversized { job: Size, name: Text, tool_count: Size }
+
+// This is how `plan` reports a `NoRoom`. It's a type of its own, with no count of pins, since a new
+// field here or in `Oversized` would stop a caller's patterns from building.
+pub data TooManyTools { places: Size, jobs: List<Oversized> }
+
+pub TooManyTools is Shown {
+  fn text(self) -> Text { as_no_room(self).text() }
+}
+
+pub fn as_too_many_tools(problem: NoRoom) -> TooManyTools {
+  jobs = problem.jobs.map(misfit => {
+    Oversized { job: misfit.job, name: misfit.name, tool_count: misfit.tool_count }
+  })
+
+  TooManyTools { places: problem.places, jobs }
+}
+
+fn as_no_room(problem: TooManyTools) -> NoRoom {
+  jobs = problem.jobs.map(entry => {
+    Misfit { job: entry.job, name: entry.name, tool_count: entry.tool_count, unused_pins: 0 }
+  })
+
+  NoRoom { places: problem.places, jobs }
+}
+
 pub fn check_rack(start: Rack, places: Size) fails ImpossibleRack {
   claim succeeds == start.is_possible(places)
   claim if fails ImpossibleRack(problem) { problem.is_true_of(start, places) }
@@ -105,5 +132,20 @@ pub spec fn names_misfits(named: [Misfit], pinned: [Text], jobs: [Job], places: 
     and (every at in 1..named.size { named[at - 1].job < named[at].job })
     and every index, job in jobs {
       job.fits(pinned, places) or any entry in named { entry.job == index }
+    }
+}
+
+// The list has each job that doesn't fit, with its name and its number of tools, and no others.
+// Each is there once, and they're in the caller's order.
+pub spec fn names_oversized(named: [Oversized], jobs: [Job], places: Int) -> Bool {
+  (every entry in named {
+    jobs.get(entry.job) is some(job)
+      and entry.name == job.name
+      and entry.tool_count == job.places_needed()
+      and entry.tool_count > places
+  })
+    and (every at in 1..named.size { named[at - 1].job < named[at].job })
+    and every index, job in jobs {
+      job.places_needed() <= places or any entry in named { entry.job == index }
     }
 }
