@@ -5,18 +5,14 @@ pub module
 
 must only panic explicitly
 
-import ./src/bounds
 import ./src/checking
-import ./src/pinning
 import ./src/placing
-import ./src/proofs/forced
+import ./src/planning
 import ./src/proofs/pins
-import ./src/proofs/repeats
 import ./src/proofs/runs
 import ./src/rules
 import ./src/search
-import ./src/swapping
-import ./src/workshop { Workshop }
+import ./src/workshop
 
 pub type Job = rules.Job
 pub type Step = rules.Step
@@ -81,7 +77,7 @@ pub fn plan(jobs: [Job], places: Size, options: Options = Options {}, wanted: [T
   claim every rival: List<Step> {
     if succeeds
         and rules.is_workable(rival, [], jobs, places)
-        and rules.follows(rival, result.steps.map(step => step.job)) {
+        and rules.follows(rival, rules.order_of(result.steps)) {
       result.swaps <= rules.swaps_in(rival)
     }
   }
@@ -112,12 +108,16 @@ pub fn plan(jobs: [Job], places: Size, options: Options = Options {}, wanted: [T
   claim if succeeds { 0 <= result.lower_bound <= result.swaps }
 
   // A wanted tool only goes if each unwanted one that stays is needed before it.
-  claim if succeeds { result.spares(wanted, Rack {}, jobs) }
+  claim if succeeds {
+    rules.all_spare_wanted(result.steps, [], wanted, [], jobs, rules.order_of(result.steps))
+  }
 
   // No way to do the jobs in this order, with as few swaps, ends with more of the wanted tools.
   claim every rival: List<Step> {
-    if succeeds and rules.is_workable(rival, [], jobs, places) {
-      result.leaves_as_many(rival, Rack {}, wanted)
+    if succeeds
+        and rules.is_workable(rival, [], jobs, places)
+        and rules.follows(rival, rules.order_of(result.steps)) {
+      rules.leaves_as_many(result.steps, rival, [], wanted)
     }
   }
 
@@ -199,11 +199,30 @@ pub fn plan_from(
     result.final_rack.pinned == start.pinned and result.final_rack.is_possible(places)
   }
 
-  // Nobody who starts from this rack, and leaves its pins in, does better than the plan says.
+  // Nobody who starts from this rack, and leaves its pins in, has fewer swaps in this order.
   claim if succeeds { result.swaps == rules.swaps_in(result.steps) }
+  claim every rival: List<Step> {
+    if succeeds
+        and rules.is_allowed(rival, start, jobs, places)
+        and rules.follows(rival, rules.order_of(result.steps)) {
+      result.swaps <= rules.swaps_in(rival)
+    }
+  }
+
+  // Nor in the listed order, which the plan only leaves if it's better than them all.
+  claim every rival: List<Step> {
+    if succeeds and rules.is_allowed(rival, start, jobs, places) and rules.is_as_listed(rival) {
+      result.swaps <= rules.swaps_in(rival)
+        and (rules.is_as_listed(result.steps) or result.swaps < rules.swaps_in(rival))
+    }
+  }
+
+  // In no order do they have fewer swaps than the lower bound.
   claim if succeeds { 0 <= result.lower_bound <= result.swaps }
   claim every rival: List<Step> {
-    if succeeds and rules.is_allowed(rival, start, jobs, places) { result.stands_up_to(rival) }
+    if succeeds and rules.is_allowed(rival, start, jobs, places) {
+      result.lower_bound <= rules.swaps_in(rival)
+    }
   }
 
   // With any effort, the plan is no worse than the listed order would be without its repeats.
@@ -217,18 +236,31 @@ pub fn plan_from(
   }
 
   // A wanted tool only goes if each unwanted one that stays is pinned, or is needed before it.
-  claim if succeeds { result.spares(wanted, start, jobs) }
+  claim if succeeds {
+    rules.all_spare_wanted(
+      result.steps,
+      start.held(),
+      wanted,
+      start.pinned,
+      jobs,
+      rules.order_of(result.steps),
+    )
+  }
 
   // No way to do the jobs in this order, with as few swaps, ends with more of the wanted tools.
   claim every rival: List<Step> {
-    if succeeds and rules.is_allowed(rival, start, jobs, places) {
-      result.leaves_as_many(rival, start, wanted)
+    if succeeds
+        and rules.is_allowed(rival, start, jobs, places)
+        and rules.follows(rival, rules.order_of(result.steps)) {
+      rules.leaves_as_many(result.steps, rival, start.held(), wanted)
     }
   }
 
   // The order and the counts are worked out without the wanted tools.
   claim if succeeds {
-    result.scores_like(plan_around_pins(start, jobs, places, options))
+    result.order_and_counts()
+      == planning.plan_around_pins(start, jobs, places, options.effort, options.seed)
+        .order_and_counts()
   }
 
   claim if succeeds and options.effort == 0 { rules.is_as_listed(result.steps) }
@@ -250,13 +282,14 @@ pub fn plan_from(
     fail NoRoom { places, jobs: misfits }
   }
 
-  found = spare_wanted(plan_around_pins(start, jobs, places, options), start, jobs, places, wanted)
-  spec planned = found
-  (steps, final_rack) = placing.assign_places(take found.steps, start, jobs, places)
+  ordered = planning.plan_around_pins(start, jobs, places, options.effort, options.seed)
+  draft = planning.spare_wanted(ordered, start, jobs, places, wanted)
+  spec planned = draft
+  (steps, final_rack) = placing.assign_places(take draft.steps, start, jobs, places)
   proof runs.places_change_nothing(steps, planned.steps, start.held(), jobs, places)
   proof runs.places_change_no_rack(steps, planned.steps, start.held())
   proof pins.all_stay_in_place(steps, final_rack, start, jobs, places)
-  Plan { steps, swaps: found.swaps, lower_bound: found.lower_bound, final_rack }
+  Plan { steps, swaps: draft.swaps, lower_bound: draft.lower_bound, final_rack }
 }
 
 // A list of wanted tools changes neither the order of the jobs, nor the swaps, nor the lower bound.
@@ -268,205 +301,18 @@ pub proof fn wanted_changes_no_order(
   wanted: [Text],
 ) {
   claim if plan_from(start, jobs, places, options, wanted) returns sparing {
-    if plan_from(start, jobs, places, options) returns plain { sparing.scores_like(plain) }
+    if plan_from(start, jobs, places, options) returns plain {
+      sparing.order_and_counts() == plain.order_and_counts()
+    }
   }
 
   claim if plan(jobs, places, options, wanted) returns sparing {
-    if plan(jobs, places, options) returns plain { sparing.scores_like(plain) }
-  }
-}
-
-// Plans the swaps in the places that aren't pinned.
-fn plan_around_pins(start: Rack, jobs: [Job], places: Size, options: Options) -> Plan {
-  proved require start.is_possible(places) and every job in jobs { job.fits(start.pinned, places) }
-  claim rules.is_allowed(result.steps, start, jobs, places)
-  claim rules.changes_only_as_needed(result.steps, start.held(), jobs, places)
-  claim result.swaps == rules.swaps_in(result.steps) and 0 <= result.lower_bound <= result.swaps
-  claim every rival: List<Step> {
-    if rules.is_allowed(rival, start, jobs, places) { result.stands_up_to(rival) }
-  }
-
-  claim every rival: List<Step> {
-    if options.effort > 0
-        and rules.skips_only_repeats(rival, start.held(), jobs, places)
-        and rules.keeps_pins(rival, start.pinned) {
-      result.swaps <= rules.swaps_in(rival)
+    if plan(jobs, places, options) returns plain {
+      sparing.order_and_counts() == plain.order_and_counts()
     }
   }
-
-  claim if options.effort == 0 { rules.is_as_listed(result.steps) }
-  claim never panics except [workshop.too_large_for_memory]
-  claim before workshop.too_large_for_memory() {
-    jobs.size * (start.tools.size + jobs.sum(job => job.tools.size)) > 1 << 60
-  }
-
-  pinned = rules.different_tools(start.pinned)
-  held = pinning.unpinned_tools(start)
-  proof pigeonhole_in_range(start.tools.keys(), place => place, 0, places)
-  free: Size = places - pinned.size
-
-  // With no pins, don't spend time and memory on a copy of the jobs.
-  copied: List<Job> = if pinned.is_empty() { [] } else { pinning.unpinned_jobs(jobs, start.pinned) }
-  rest = if pinned.is_empty() { jobs } else { copied[..] }
-  spec problem = pins.Rest { start: held, jobs: rest, places: free }
-
-  prove every index, job in rest { job.places_needed() <= free } by {
-    pins.fits_in_rest(job.tools, jobs[index], start.pinned)
-  }
-
-  found = plan_swaps(held, rest, free, options)
-  proof pins.works_in_whole(found.steps, problem, start, jobs, places)
-  prove every rival: List<Step> {
-    if rules.is_allowed(rival, start, jobs, places) { found.stands_up_to(rival) }
-  } by {
-    pins.works_in_rest(rival, problem, start, jobs, places)
-  }
-
-  prove every rival: List<Step> {
-    if rules.skips_only_repeats(rival, start.held(), jobs, places)
-        and rules.keeps_pins(rival, start.pinned) {
-      rules.skips_only_repeats(rival, held, rest, free)
-    }
-  } by {
-    pins.skips_only_repeats_in_rest(rival, problem, start, jobs, places)
-  }
-
-  found
 }
 
-// Chooses again which tools to take out. The order is settled by now, so the list can't sway it.
-fn spare_wanted(take found: Plan, start: Rack, jobs: [Job], places: Size, wanted: [Text]) -> Plan {
-  proved require start.is_possible(places) and every job in jobs { job.fits(start.pinned, places) }
-  proved require rules.is_allowed(found.steps, start, jobs, places)
-  proved require rules.changes_only_as_needed(found.steps, start.held(), jobs, places)
-  proved require found.swaps == rules.swaps_in(found.steps)
-  proved require every rival: List<Step> {
-    if rules.is_allowed(rival, start, jobs, places) { found.stands_up_to(rival) }
-  }
-
-  claim rules.is_allowed(result.steps, start, jobs, places)
-  claim rules.changes_only_as_needed(result.steps, start.held(), jobs, places)
-  claim result.swaps == rules.swaps_in(result.steps) and result.scores_like(found)
-  claim result.spares(wanted, start, jobs)
-  claim every rival: List<Step> {
-    if rules.is_allowed(rival, start, jobs, places) { result.leaves_as_many(rival, start, wanted) }
-  }
-
-  claim if wanted.size == 0 { identical(result, found) }
-  claim never panics
-
-  if wanted.is_empty() { return found }
-
-  held = pinning.unpinned_tools(start)
-  proof pigeonhole_in_range(start.tools.keys(), place => place, 0, places)
-  free: Size = places - rules.different_tools(start.pinned).size
-  rest = pinning.unpinned_jobs(jobs, start.pinned)
-  spec problem = pins.Rest { start: held, jobs: rest, places: free }
-
-  prove every index, job in rest { job.places_needed() <= free } by {
-    pins.fits_in_rest(job.tools, jobs[index], start.pinned)
-  }
-
-  steps = swapping.steps_for(held, rest, found.order(), free, wanted)
-  proof pins.works_in_rest(found.steps, problem, start, jobs, places)
-  proof pins.works_in_whole(steps, problem, start, jobs, places)
-  proof pins.spares_in_whole(steps, found.order(), wanted, problem, start, jobs, places)
-  prove found.stands_up_to(steps)
-  prove every rival: List<Step> {
-    if rules.is_allowed(rival, start, jobs, places) and rules.follows(rival, found.order()) {
-      rules.leaves_as_many(steps, rival, start.held(), wanted)
-    }
-  } by {
-    pins.works_in_rest(rival, problem, start, jobs, places)
-    pins.leaves_as_many_in_whole(steps, rival, wanted, problem, start, jobs, places)
-  }
-
-  Plan { ..found, steps }
-}
-
-// Orders the jobs and plans their swaps, but gives no places.
-fn plan_swaps(start: [Text], jobs: [Job], places: Size, options: Options) -> Plan {
-  proved require rules.has_no_duplicates(start) and start.size <= places
-  proved require every job in jobs { job.places_needed() <= places }
-  claim rules.is_workable(result.steps, start, jobs, places)
-  claim rules.changes_only_as_needed(result.steps, start, jobs, places)
-  claim result.swaps == rules.swaps_in(result.steps) and 0 <= result.lower_bound <= result.swaps
-  claim every rival: List<Step> {
-    if rules.is_workable(rival, start, jobs, places) { result.stands_up_to(rival) }
-  }
-
-  claim if options.effort > 0 { repeats.cost_nothing(result.swaps, start, jobs, places) }
-  claim if options.effort == 0 { rules.is_as_listed(result.steps) }
-  claim never panics except [workshop.too_large_for_memory]
-  claim before workshop.too_large_for_memory() {
-    jobs.size * (start.size + jobs.sum(job => job.tools.size)) > 1 << 60
-  }
-
-  listed = List.filled_by(jobs.size, job => Size(job))
-  as_listed = plan_in_order(start, jobs, listed, places, bounds.by_tool_count(start, jobs, places))
-  prove every rival: List<Step> {
-    if rules.is_workable(rival, start, jobs, places) and rules.is_as_listed(rival) {
-      as_listed.swaps <= rules.swaps_in(rival)
-    }
-  } by {
-    forced.rival_pays(rival, jobs.size, start, jobs, listed, places)
-  }
-
-  // Just setting up a search can take minutes on a long list, so skip it all if it isn't needed.
-  if options.effort == 0 or as_listed.swaps == as_listed.lower_bound { return as_listed }
-
-  shop = Workshop.new(start, jobs, places)
-  found =
-    search.better_order(shop, as_listed.swaps, as_listed.lower_bound, options.effort, options.seed)
-  order = found.order else return Plan { ..as_listed, lower_bound: found.lower_bound }
-  plan_in_order(start, jobs, order, places, found.lower_bound)
-}
-
-fn plan_in_order(
-  start: [Text],
-  jobs: [Job],
-  order: [Size],
-  places: Size,
-  lower_bound: Int,
-) -> Plan {
-  proved require rules.has_no_duplicates(start) and start.size <= places
-  proved require every job in order { job < jobs.size and jobs[job].places_needed() <= places }
-  claim result.swaps == rules.swaps_in(result.steps)
-
-  steps = swapping.steps_for(start, jobs, order, places)
-
-  // No list that fits in memory has more swaps than an Int holds.
-  prove every step in steps { step.unload.size <= jobs.sum(job => job.tools.size) }
-  prove rules.swaps_in(steps) <= steps.size * jobs.sum(job => job.tools.size)
-  swaps = Int.of(steps.sum(step => i128(step.unload.size))) else workshop.too_large_for_memory()
-  Plan { steps, swaps, lower_bound }
-}
-
-// The rival doesn't beat the lower bound, and if it keeps the plan's order, it doesn't beat the
-// plan. If it keeps the listed order, it doesn't either, and it only ties if the plan does too.
-spec fn Plan.stands_up_to(self, rival: [Step]) -> Bool {
-  @lower_bound <= rules.swaps_in(rival)
-    and (if rules.follows(rival, @steps.map(step => step.job)) { @swaps <= rules.swaps_in(rival) })
-    and if rules.is_as_listed(rival) {
-      @swaps <= rules.swaps_in(rival)
-        and (rules.is_as_listed(@steps) or @swaps < rules.swaps_in(rival))
-    }
-}
-
-spec fn Plan.spares(self, wanted: [Text], start: Rack, jobs: [Job]) -> Bool {
-  order = @steps.map(step => step.job)
-  rules.all_spare_wanted(@steps, start.held(), wanted, start.pinned, jobs, order)
-}
-
-spec fn Plan.leaves_as_many(self, rival: [Step], start: Rack, wanted: [Text]) -> Bool {
-  if rules.follows(rival, @steps.map(step => step.job)) {
-    rules.leaves_as_many(@steps, rival, start.held(), wanted)
-  }
-}
-
-// The two plans have the same order, swaps and lower bound.
-spec fn Plan.scores_like(self, other: Plan) -> Bool {
-  @steps.map(step => step.job) == other.steps.map(step => step.job)
-    and @swaps == other.swaps
-    and @lower_bound == other.lower_bound
+spec fn Plan.order_and_counts(self) -> ([Size], Int, Int) {
+  (rules.order_of(@steps), @swaps, @lower_bound)
 }

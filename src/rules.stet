@@ -142,6 +142,8 @@ pub spec fn follows(steps: [Step], order: [Size]) -> Bool {
   steps.size == order.size and every turn, step in steps { step.job == order[turn] }
 }
 
+pub spec fn order_of(steps: [Step]) -> [Size] { steps.map(step => step.job) }
+
 pub spec fn is_as_listed(steps: [Step]) -> Bool {
   every turn, step in steps { step.job == turn }
 }
