@@ -6,8 +6,8 @@ pub module
 must only panic explicitly
 
 import ./src/checking
+import ./src/pinning
 import ./src/placing
-import ./src/planning
 import ./src/proofs/pins
 import ./src/proofs/runs
 import ./src/rules
@@ -259,7 +259,8 @@ pub fn plan_from(
   // The order and the counts are worked out without the wanted tools.
   claim if succeeds {
     result.order_and_counts()
-      == planning.plan_around_pins(start, jobs, places, options.effort, options.seed)
+      == pinning.Unpinned.new(start, jobs, places)
+        .plan_swaps(options.effort, options.seed)
         .order_and_counts()
   }
 
@@ -282,8 +283,7 @@ pub fn plan_from(
     fail NoRoom { places, jobs: misfits }
   }
 
-  ordered = planning.plan_around_pins(start, jobs, places, options.effort, options.seed)
-  draft = planning.spare_wanted(ordered, start, jobs, places, wanted)
+  draft = pinning.plan_around_pins(start, jobs, places, options.effort, options.seed, wanted)
   spec planned = draft
   (steps, final_rack) = placing.assign_places(take draft.steps, start, jobs, places)
   proof runs.places_change_nothing(steps, planned.steps, start.held(), jobs, places)
