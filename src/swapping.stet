@@ -141,42 +141,10 @@ fn step_at(
 
   needed = Set.of(jobs[order[turn]].tools).keys()
   load = without(needed, rack)
-  proof pigeonhole(needed, tool => tool, rules.without_duplicates(jobs[order[turn]].tools))
+  proof takes_no_more_places(needed, jobs[order[turn]])
   unload = first_to_go(rack, max(rack.size + load.size - places, 0), uses, turn, preference)
   step = Step { job: order[turn], unload, load }
-
-  // The job loses none of its tools, since that would take a full rack of others that it needs too.
-  proof {
-    prove has_no_duplicates(needed)
-    prove every tool in needed { jobs[order[turn]].tools.has(tool) }
-    prove every tool in jobs[order[turn]].tools { needed.has(tool) }
-    pigeonhole(needed, tool => tool, rules.without_duplicates(jobs[order[turn]].tools))
-    applying(step, rack)
-    prove every out in step.unload { not needed.has(out) } by {
-      if needed.has(out) {
-        timetable.next_use_is_first(uses, out, turn, jobs, order)
-        prove every tool in step.applied_to(rack) { needed.has(tool) } by {
-          timetable.next_use_is_first(uses, tool, turn, jobs, order)
-        }
-
-        pigeonhole(step.applied_to(rack) + [out], tool => tool, needed)
-      }
-    }
-
-    prove every out in step.unload {
-      every tool in step.applied_to(rack) {
-        if preference.wanted.keys().has(out) and not preference.wanted.keys().has(tool) {
-          rules.is_needed_before(tool, out, turn, jobs, order)
-        }
-      }
-    } by {
-      timetable.next_use_is_first(uses, tool, turn, jobs, order)
-      timetable.next_use_is_first(uses, out, turn, jobs, order)
-      prove uses.next_use(tool, turn) < uses.next_use(out, turn)
-      prove not is_needed_in(out, turn, uses.next_use(tool, turn) + 1, jobs, order)
-    }
-  }
-
+  proof ranked_step_is_right(step, needed, turn, rack, jobs, order, places, uses, preference)
   step
 }
 
@@ -191,11 +159,7 @@ fn first_to_go(
   proved require has_no_duplicates(rack) and count <= rack.size
   claim result.size == count and has_no_duplicates(result)
   claim every out in result { rack.has(out) }
-  claim every out in result {
-    every tool in rack {
-      result.has(tool) or preference.rank(tool, uses, turn) <= preference.rank(out, uses, turn)
-    }
-  }
+  claim preference.ranks_highest(result, rack, uses, turn)
 
   if count == 0 { return [] }
 
@@ -213,6 +177,21 @@ fn first_to_go(
 fn Preference.rank(self, tool: Text, uses: Timetable, turn: Size) -> (Bool, Size, Bool) {
   (next_use, is_unwanted) = (uses.next_use(tool, turn), not @wanted.has(tool))
   (@comes_first and is_unwanted and next_use > turn, next_use, is_unwanted)
+}
+
+// No other tool in the rack has a higher rank than any of these.
+spec fn Preference.ranks_highest(
+  self,
+  chosen: [Text],
+  rack: [Text],
+  uses: Timetable,
+  turn: Size,
+) -> Bool {
+  every out in chosen {
+    every tool in rack {
+      chosen.has(tool) or @rank(tool, uses, turn) <= @rank(out, uses, turn)
+    }
+  }
 }
 
 fn without(tools: [Text], excluded: [Text]) -> List<Text> {

@@ -13,6 +13,68 @@ proof fn applying(step: Step, rack: [Text]) {
   pigeonhole(step.unload, tool => tool, leaving)
 }
 
+proof fn takes_no_more_places(needed: [Text], job: Job) {
+  require has_no_duplicates(needed), every tool in needed { job.tools.has(tool) }
+  claim needed.size <= job.places_needed()
+
+  pigeonhole(needed, tool => tool, rules.without_duplicates(job.tools))
+}
+
+// The step puts in the `needed` tools that the rack lacks, and makes room by taking out those with
+// the highest ranks.
+proof fn ranked_step_is_right(
+  step: Step,
+  needed: [Text],
+  turn: Size,
+  rack: [Text],
+  jobs: [Job],
+  order: [Size],
+  places: Size,
+  uses: Timetable,
+  preference: Preference,
+) {
+  require turn < order.size, step.job == order[turn] < jobs.size, uses.is_for(jobs, order)
+  require has_no_duplicates(rack), has_no_duplicates(needed), needed.size <= places
+  require every tool in needed { jobs[step.job].tools.has(tool) }
+  require every tool in jobs[step.job].tools { needed.has(tool) }
+  require step.load == needed.filter(tool => not rack.has(tool))
+  require step.unload.size == max(rack.size + step.load.size - places, 0)
+  require has_no_duplicates(step.unload), every out in step.unload { rack.has(out) }
+  require preference.ranks_highest(step.unload, rack, uses, turn)
+  claim step.works_on(rack, jobs, places) and has_no_duplicates(step.applied_to(rack))
+  claim step.unload.size == 0 or step.applied_to(rack).size == places
+  claim step.spares_wanted(rack, turn, preference.wanted.keys(), [], jobs, order)
+  claim preference.comes_first or keeps_soonest(step, rack, turn, jobs, order, places)
+
+  applying(step, rack)
+
+  // The job loses none of its tools, since that would take a full rack of others that it needs too.
+  prove every out in step.unload { not needed.has(out) } by {
+    if needed.has(out) {
+      timetable.next_use_is_first(uses, out, turn, jobs, order)
+      prove every tool in step.applied_to(rack) { needed.has(tool) } by {
+        timetable.next_use_is_first(uses, tool, turn, jobs, order)
+      }
+
+      pigeonhole(step.applied_to(rack) + [out], tool => tool, needed)
+    }
+  }
+
+  // An unwanted tool only ranks below a wanted one if it's needed sooner.
+  prove every out in step.unload {
+    every tool in step.applied_to(rack) {
+      if preference.wanted.keys().has(out) and not preference.wanted.keys().has(tool) {
+        rules.is_needed_before(tool, out, turn, jobs, order)
+      }
+    }
+  } by {
+    timetable.next_use_is_first(uses, tool, turn, jobs, order)
+    timetable.next_use_is_first(uses, out, turn, jobs, order)
+    prove uses.next_use(tool, turn) < uses.next_use(out, turn)
+    prove not is_needed_in(out, turn, uses.next_use(tool, turn) + 1, jobs, order)
+  }
+}
+
 // The step loads only what its job needs, and unloads only what it must. Each tool that it keeps is
 // needed no later than any that it takes out.
 spec fn keeps_soonest(
