@@ -135,6 +135,7 @@ pub fn plan_around_pins(
 }
 
 // Ties are broken by the order of these tools, so it mustn't depend on how the rack was written.
+// They're in the order of their places, and in a tie the one in the highest place goes.
 fn unpinned_tools(start: Rack) -> List<Text> {
   proved require has_no_duplicates(start.held())
     and every tool in start.pinned { start.held().has(tool) }

@@ -100,6 +100,9 @@ fn course_for(
   claim never panics
 
   preference = Preference { wanted: Set.of(wanted), comes_first }
+
+  // The order of `rack` breaks ties between equal ranks, where the later tool goes. It has the
+  // starting tools as they're given, and then the others in the order that they went in.
   var steps = List<Step>(), rack = copy start
   for turn in 0..order.size {
     invariant steps.size == turn and every earlier, step in steps { step.job == order[earlier] }
@@ -148,7 +151,8 @@ fn step_at(
   step
 }
 
-// Chooses `count` tools to take out. Those that this turn's job needs sort first, so they stay.
+// Chooses the `count` tools with the highest ranks, and lists them from the lowest up. The sorts
+// are stable, so of tools with equal ranks, those that come later in `rack` are chosen.
 fn first_to_go(
   rack: [Text],
   count: Size,
@@ -173,10 +177,22 @@ fn first_to_go(
   copy kept_first[rack.size - count..]
 }
 
-// The tools with the highest ranks are taken out.
-fn Preference.rank(self, tool: Text, uses: Timetable, turn: Size) -> (Bool, Size, Bool) {
+// This is the whole rule for which tool goes. The tools with the highest ranks are taken out. Ranks
+// are compared field by field, so each field only matters if those before it are equal.
+data Rank {
+  // If being wanted comes first, the unwanted tools that this turn's job can do without go first.
+  goes_first: Bool,
+  // Then those that are needed last go. This turn's own tools are needed soonest, so they stay.
+  next_use: Size,
+  // Of tools that are next needed by the same job, or by none, the unwanted ones go.
+  is_unwanted: Bool,
+}
+
+Rank is Ordered
+
+fn Preference.rank(self, tool: Text, uses: Timetable, turn: Size) -> Rank {
   (next_use, is_unwanted) = (uses.next_use(tool, turn), not @wanted.has(tool))
-  (@comes_first and is_unwanted and next_use > turn, next_use, is_unwanted)
+  Rank { goes_first: @comes_first and is_unwanted and next_use > turn, next_use, is_unwanted }
 }
 
 // No other tool in the rack has a higher rank than any of these.
