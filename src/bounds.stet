@@ -4,6 +4,7 @@ part proofs/bounds
 
 import ./proofs/repeats
 import ./proofs/rivals { is_lower_bound, run_size, swaps_by, turn_of }
+import ./proofs/runs
 import ./rules { Job, Step, is_workable, swaps_in }
 import ./workshop { Workshop, all_tools }
 
@@ -19,17 +20,9 @@ pub fn by_tool_count(start: [Text], jobs: [Job], places: Size) -> Int {
 
   tools = all_tools(start, jobs)
   prove every rival: List<Step> {
-    if is_workable(rival, start, jobs, places) { swaps_in(rival) >= tools.size - places }
+    if uses_all_tools(rival, start, jobs, places) { swaps_in(rival) >= tools.size - places }
   } by {
-    rivals.all_tools_force_swaps(rival, tools, start, jobs, places)
-  }
-
-  prove every rival: List<Step> {
-    if rules.skips_only_repeats(rival, start, jobs, places) {
-      swaps_in(rival) >= tools.size - places
-    }
-  } by {
-    repeats.all_tools_force_swaps(rival, tools, start, jobs, places)
+    all_tools_force_swaps(rival, tools, start, jobs, places)
   }
 
   max(tools.size - places, 0)

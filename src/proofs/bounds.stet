@@ -1,5 +1,35 @@
 part of bounds
 
+// The rival does every job, or else leaves out only repeats, which leaves out no tool.
+spec fn uses_all_tools(rival: [Step], start: [Text], jobs: [Job], places: Int) -> Bool {
+  is_workable(rival, start, jobs, places) or rules.skips_only_repeats(rival, start, jobs, places)
+}
+
+proof fn all_tools_force_swaps(
+  rival: [Step],
+  tools: [Text],
+  start: [Text],
+  jobs: [Job],
+  places: Int,
+) {
+  require uses_all_tools(rival, start, jobs, places), start.size <= places
+  require rules.has_no_duplicates(tools)
+  require every tool in tools { start.has(tool) or jobs.any(job => job.tools.has(tool)) }
+  claim swaps_in(rival) >= tools.size - places
+
+  spec order = rival.map(step => step.job)
+  if is_workable(rival, start, jobs, places) {
+    pigeonhole_in_range(rival, step => step.job, 0, rival.size)
+  }
+
+  // The first job that lists a tool can't be a repeat.
+  prove every tool in tools {
+    start.has(tool) or rules.is_needed_in(tool, -1, rival.size, jobs, order)
+  }
+
+  runs.run_forces_swaps(rival, tools, -1, rival.size - 1, start, jobs, order, places)
+}
+
 spec fn pair_size(job: Size, next: Size, shop: Workshop) -> Int {
   if next < shop.needs.size { run_size(false, [job], shop.needs[next], shop) } else { 0 }
 }

@@ -1,8 +1,7 @@
 // Facts about a rival that keeps the listed order, but may leave out the repeats.
 
-import ../rules { Job, Step, covers, has_no_duplicates, is_repeat, skips_only_repeats, swaps_in }
+import ../rules { Job, Step, is_repeat, skips_only_repeats, swaps_in }
 import ./forced { forced_swaps }
-import ./runs
 
 // No such rival has fewer swaps than this.
 pub spec fn cost_nothing(swaps: Int, start: [Text], jobs: [Job], places: Int) -> Bool {
@@ -32,28 +31,4 @@ pub proof fn rival_pays_for(order: [Size], start: [Text], jobs: [Job], places: I
     forced.only_grow((turns.last() else -1) + 1, longer.size, start, jobs, longer, places)
     forced.rival_pays(rival, longer.size, start, jobs, longer, places)
   }
-}
-
-// Leaving out the repeats leaves out no tool.
-pub proof fn all_tools_force_swaps(
-  rival: [Step],
-  tools: [Text],
-  start: [Text],
-  jobs: [Job],
-  places: Int,
-) {
-  require skips_only_repeats(rival, start, jobs, places),
-    start.size <= places,
-    has_no_duplicates(tools)
-  require every tool in tools { start.has(tool) or jobs.any(job => job.tools.has(tool)) }
-  claim swaps_in(rival) >= tools.size - places
-
-  spec order = rival.map(step => step.job)
-
-  // The first job that lists a tool can't be a repeat.
-  prove every tool in tools {
-    start.has(tool) or rules.is_needed_in(tool, -1, rival.size, jobs, order)
-  }
-
-  runs.run_forces_swaps(rival, tools, -1, rival.size - 1, start, jobs, order, places)
 }

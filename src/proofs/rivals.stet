@@ -1,7 +1,7 @@
 // Facts about a rival, which is any workable list of steps, in any order. A lower bound is proved
 // by showing that every rival makes that many swaps.
 
-import ../rules { Job, Step, has_no_duplicates, is_workable, swaps_in }
+import ../rules { Step, has_no_duplicates, is_workable, swaps_in }
 import ../tool_set { ToolSet }
 import ../workshop { Workshop }
 import ./forced
@@ -75,22 +75,6 @@ pub proof fn does_every_job(rival: [Step], job: Size, shop: Workshop) {
 pub proof fn swaps_only_grow(rival: [Step], first: Int, last: Int) {
   require -1 <= first <= last
   claim swaps_through(first, rival) <= swaps_through(last, rival)
-}
-
-pub proof fn all_tools_force_swaps(
-  rival: [Step],
-  tools: [Text],
-  start: [Text],
-  jobs: [Job],
-  places: Int,
-) {
-  require is_workable(rival, start, jobs, places), start.size <= places, has_no_duplicates(tools)
-  require every tool in tools { start.has(tool) or jobs.any(job => job.tools.has(tool)) }
-  claim swaps_in(rival) >= tools.size - places
-
-  spec order = rival.map(step => step.job)
-  pigeonhole_in_range(rival, step => step.job, 0, rival.size)
-  runs.run_forces_swaps(rival, tools, -1, rival.size - 1, start, jobs, order, places)
 }
 
 // The rival does the jobs in `run`, and those in `later`, between two turns. The tools in `next`
