@@ -1,10 +1,10 @@
-import ../tests/model
+import ../tests/inputs { jobs_of }
 import ./exhaustive
 
 test "the scores that a walk keeps up are those of its order" (seed: Int) {
   for (tool_count, places) in [(8, 4), (20, 9), (100, 30)] {
-    start = model.random_jobs(~seed, 1, tool_count, 0, places * each(0, 1))[0].tools
-    shop = Workshop.new(start, model.random_jobs(seed, 20, tool_count, 0, places / 2 + 1), places)
+    start = inputs.random_jobs(~seed, 1, tool_count, 0, places * each(0, 1))[0].tools
+    shop = Workshop.new(start, inputs.random_jobs(seed, 20, tool_count, 0, places / 2 + 1), places)
     var walk = Walk.new(shop, shop.listed_order()), rng = random.new(seed)
     for _ in 0..30 {
       before = walk.swaps()
@@ -32,7 +32,7 @@ fn best_order(shop: Workshop) -> List<Size> {
 }
 
 test "it returns the best order that it meets, and not the last" {
-  shop = Workshop.new([], model.random_jobs(1, 9, 16, 3, 6), 6)
+  shop = Workshop.new([], inputs.random_jobs(1, 9, 16, 3, 6), 6)
   best = best_order(shop)
 
   // With so little effort, a walk that leaves the best order often ends before it's back.
@@ -42,13 +42,13 @@ test "it returns the best order that it meets, and not the last" {
 }
 
 test "it finds a best order of a short list, and stops there if that's its target" {
-  shop = Workshop.new([], model.random_jobs(each(0..4), 9, 16, 3, 6), 6)
+  shop = Workshop.new([], inputs.random_jobs(each(0..4), 9, 16, 3, 6), 6)
   fewest = scoring.swaps_of(shop, best_order(shop))
   expect scoring.swaps_of(shop, shop.listed_order()) > fewest
   expect scoring.swaps_of(shop, improve(shop, shop.listed_order(), fewest, 1 << 56, 0)) == fewest
 }
 
 test "the order of even two jobs matters, if the rack starts with one's tools" {
-  shop = Workshop.new(["c", "d"], model.jobs_of("ab cd"), 2)
+  shop = Workshop.new(["c", "d"], jobs_of("ab cd"), 2)
   expect improve(shop, shop.listed_order(), 2, 1000, 0) == [1, 0]
 }

@@ -1,9 +1,10 @@
+import ../tests/inputs
 import ../tests/model
 
 test "it finds the least score of all the orders, and stays below that if it's cut short" (
   seed: Int,
 ) {
-  shop = Workshop.new([], model.random_jobs(seed, 6, 12, 2, 5), 5)
+  shop = Workshop.new([], inputs.random_jobs(seed, 6, 12, 2, 5), 5)
   jobs = shop.listed_order()
   least =
     model.orders_of(jobs).map(order => scoring.swaps_of(shop, order)).min() else panic("no order")

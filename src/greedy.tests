@@ -1,4 +1,4 @@
-import ../tests/model { jobs_of }
+import ../tests/inputs { jobs_of }
 
 test "the next job is the one that needs the fewest tools besides those just used" {
   // After "ab" and "bc", a rack of three still holds "a", so "ad" needs one tool and "de" two.

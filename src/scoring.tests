@@ -1,17 +1,16 @@
+import ../tests/inputs { ManyJobs, names_of }
 import ../tests/model { Tools }
 import ./swapping
 
-type ManyJobs = List<Tools> where it.size <= 20
-
 test "an order's score is its fewest swaps" (needs: ManyJobs) {
-  for places in model.smallest_rack(needs)..=6 {
-    shop = Workshop.new([], model.jobs_needing(needs), places)
+  for places in inputs.smallest_rack(needs)..=6 {
+    shop = Workshop.new([], inputs.jobs_needing(needs), places)
     expect swaps_of(shop, shop.listed_order()) == model.fewest_swaps_in_order(needs, places)
   }
 }
 
 test "the score agrees with the planned swaps when the tools fill several words" (seed: Int) {
-  jobs = model.random_jobs(seed, 30, 150, 0, 20)
+  jobs = inputs.random_jobs(seed, 30, 150, 0, 20)
   for places in [20, 45, 100] {
     shop = Workshop.new([], jobs, places)
     steps = swapping.steps_for([], jobs, shop.listed_order(), places)
@@ -23,8 +22,8 @@ test "from any starting tools, the score and the planned swaps are the fewest" (
   needs: ManyJobs,
   start: Tools,
 ) {
-  (held, jobs) = (model.names_of(start), model.jobs_needing(needs))
-  for places in model.smallest_rack(needs + [start])..=6 {
+  (held, jobs) = (names_of(start), inputs.jobs_needing(needs))
+  for places in inputs.smallest_rack(needs + [start])..=6 {
     shop = Workshop.new(held, jobs, places)
     fewest = model.fewest_swaps_in_order(needs, places, start)
     expect swaps_of(shop, shop.listed_order()) == fewest

@@ -1,5 +1,5 @@
 import rack { Job, Options }
-import ./model { job_of }
+import ./inputs { job_of }
 
 const largest_effort = 1 << 56
 
@@ -23,7 +23,7 @@ test "a huge effort is quick if the default meets the bound" {
 
 test "an effort beyond the default is used if the default leaves a gap" {
   set_time_limit(120s)
-  jobs = model.random_jobs(0, 17, 30, 3, 9)
+  jobs = inputs.random_jobs(0, 17, 30, 3, 9)
   plan = rack.plan(jobs, 12)
   expect plan.swaps == 20 and plan.lower_bound == 19
 

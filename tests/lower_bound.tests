@@ -1,13 +1,12 @@
 import rack { Options }
-import ./model { Tools, jobs_of }
-
-type FewJobs = List<Tools> where it.size <= 5
+import ./inputs { FewJobs, as_listed, jobs_of }
+import ./model
 
 test "no order has fewer swaps than the lower bound" (needs: FewJobs, has_spare_place: Bool) {
-  places = model.smallest_rack(needs) + Int(has_spare_place)
+  places = inputs.smallest_rack(needs) + Int(has_spare_place)
   fewest = model.fewest_swaps_in_any_order(needs, places)
   for effort in [0, 1, 100, 10_000] {
-    plan = rack.plan(model.jobs_needing(needs), places, Options { effort })
+    plan = rack.plan(inputs.jobs_needing(needs), places, Options { effort })
     expect 0 <= plan.lower_bound <= fewest <= plan.swaps
   }
 }
@@ -16,14 +15,14 @@ test "a short list gets a best order, and a bound that says so" (
   needs: FewJobs,
   has_spare_place: Bool,
 ) {
-  places = model.smallest_rack(needs) + Int(has_spare_place)
-  plan = rack.plan(model.jobs_needing(needs), places)
+  places = inputs.smallest_rack(needs) + Int(has_spare_place)
+  plan = rack.plan(inputs.jobs_needing(needs), places)
   expect plan.swaps == model.fewest_swaps_in_any_order(needs, places)
   expect plan.lower_bound == plan.swaps
 }
 
 test "trying every order closes the gap that the quick bounds leave" {
-  jobs = model.random_jobs(each(0..4), 10, 16, 3, 6)
+  jobs = inputs.random_jobs(each(0..4), 10, 16, 3, 6)
   quick = rack.plan(jobs, 7, Options { effort: 1 })
   plan = rack.plan(jobs, 7)
   expect quick.lower_bound < plan.lower_bound and plan.lower_bound == plan.swaps
@@ -31,7 +30,7 @@ test "trying every order closes the gap that the quick bounds leave" {
 }
 
 test "each tool beyond the rack's size costs a swap" {
-  expect rack.plan(jobs_of("ab cd ef ab"), 3, Options { effort: 0 }).lower_bound == 3
+  expect rack.plan(jobs_of("ab cd ef ab"), 3, as_listed).lower_bound == 3
 }
 
 test "jobs that fill the rack cost a swap each, even with smaller jobs among them" {

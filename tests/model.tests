@@ -1,36 +1,11 @@
 // A slow, plain model of the rack, written from the spec. It calls none of the package's code.
 
 import rack { Job, Placed, Rack, Step }
-import random
 
 // With so few tools, generated jobs often share them. Bit n stands for tool n.
 pub type Tools = Int where 0 <= it < 64
 
-// Each word is a job, and each of its letters is a tool.
-pub fn jobs_of(words: Str) -> List<Job> {
-  words.words().map(word => Job { name: word, tools: word.char_list().map(letter => "{letter}") })
-}
-
-pub fn job_of(name: Str, tools: Str) -> Job {
-  Job { name, tools: tools.words().map(tool => Text(tool)) }
-}
-
-pub fn jobs_needing(needs: [Tools]) -> List<Job> {
-  List.filled_by(needs.size, index => Job { name: "job {index}", tools: names_of(needs[index]) })
-}
-
-pub fn names_of(tools: Tools) -> List<Text> {
-  var names = List<Text>()
-  for tool in 0..6 {
-    if (tools >> tool) & 1 == 1 { names.push("tool {tool}") }
-  }
-
-  names
-}
-
 pub fn size_of(tools: Int) -> Size { u64(tools).count_ones() }
-
-pub fn smallest_rack(needs: [Tools]) -> Size { needs.map(tools => size_of(tools)).max() else 0 }
 
 // Follows the steps as an operator would, and counts the swaps. Returns none if a step can't be
 // followed, the rack overflows, a job lacks a tool, or a job isn't done exactly once. It also
@@ -55,10 +30,6 @@ pub fn follow(jobs: [Job], places: Size, steps: [Step], start: [Text] = []) -> I
   }
 
   if done.size == jobs.size { swaps } else { none }
-}
-
-pub fn without_places(steps: [Step]) -> List<Step> {
-  steps.map(step => Step { job: step.job, unload: step.unload, load: step.load })
 }
 
 // Follows the steps place by place, and returns the rack that they leave. Returns none if a tool
@@ -99,33 +70,6 @@ pub fn by_place(row: [Text?]) -> Map<Int, Text> {
   }
 
   tools
-}
-
-// The words are a rack's tools from place 0 on, and "-" is an empty place.
-pub fn rack_of(words: Str, pinned: [Text] = []) -> Rack {
-  Rack {
-    tools: by_place(words.words().map(word => if word == "-" { none } else { some(Text(word)) })),
-    pinned,
-  }
-}
-
-// Puts the tools in places that are chosen at random.
-pub fn scattered(tools: [Text], places: Size, seed: Int) -> Rack {
-  var rng = random.new(seed), order = List.filled_by(places, place => place)
-  rng.shuffle(edit order)
-  Rack { tools: Map.of_pairs(List.filled_by(tools.size, at => (order[at], Text(tools[at])))) }
-}
-
-// Tells a step as in "-red@0 +white@0 Daisy: white@0 green@1".
-pub fn told(jobs: [Job], steps: [Step]) -> List<Text> {
-  steps.map(step => {
-    var line = ""
-    for at, tool in step.unload { line.add("-{tool}@{step.unload_places[at]} ") }
-    for at, tool in step.load { line.add("+{tool}@{step.load_places[at]} ") }
-    line.add("{jobs[step.job].name}:")
-    for placed in step.job_tools { line.add(" {placed.tool}@{placed.place}") }
-    line
-  })
 }
 
 // Tries every rack before every job, with no rule about which tools to keep.
@@ -236,20 +180,4 @@ pub fn orders_of<T: Copy + Owned>(items: [T]) -> List<List<T>> {
   }
 
   orders
-}
-
-// Makes jobs that each need from `fewest` to `most` of the tools.
-pub fn random_jobs(
-  seed: Int,
-  count: Size,
-  tool_count: Size,
-  fewest: Size,
-  most: Size,
-) -> List<Job> {
-  var rng = random.new(seed)
-  tools = List.filled_by(tool_count, tool => "tool {tool}")
-  List.filled_by(count, index => {
-    size = Size(rng.between(fewest, most))
-    Job { name: "job {index}", tools: rng.sample(tools, size) }
-  })
 }

@@ -1,9 +1,7 @@
 import rack { Job, Misfit, NoRoom, Options, Rack }
-import ./model { Tools, job_of, jobs_of, names_of, rack_of, size_of, told }
-
-type FewJobs = List<Tools> where it.size <= 5
-
-const as_listed = Options { effort: 0 }
+import ./checks { told }
+import ./inputs { FewJobs, as_listed, job_of, jobs_of, names_of, rack_of }
+import ./model { Tools, size_of }
 
 test "a pinned tool stays, even if that costs a swap" {
   jobs = [job_of("A", "blue green"), job_of("B", "red green")]
@@ -53,7 +51,7 @@ test "a rack may be all pins" {
 // Each pin is listed twice, and has to count once.
 fn start_of(held: Tools, pinned: Tools, places: Size, seed: Int) -> Rack {
   Rack {
-    ..model.scattered(names_of(held), places, seed),
+    ..inputs.scattered(names_of(held), places, seed),
     pinned: names_of(pinned) + names_of(pinned),
   }
 }
@@ -63,7 +61,7 @@ test "the refusal names just the jobs that don't fit beside the pins" (
   loose: Tools,
   pinned: Tools,
 ) {
-  jobs = model.jobs_needing(needs).map(job => Job { name: "twin", tools: job.tools + job.tools })
+  jobs = inputs.jobs_needing(needs).map(job => Job { name: "twin", tools: job.tools + job.tools })
   for places in size_of(loose | pinned)..=6 {
     var named = List<Misfit>()
     for job, tools in needs {
@@ -89,8 +87,8 @@ test "with pins, the plan and the bound match a model that never takes them out"
   chosen: Tools,
   seed: Int,
 ) {
-  (jobs, pinned) = (model.jobs_needing(needs), held & chosen)
-  places = model.smallest_rack(needs.map(tools => Tools(tools | pinned)) + [held])
+  (jobs, pinned) = (inputs.jobs_needing(needs), held & chosen)
+  places = inputs.smallest_rack(needs.map(tools => Tools(tools | pinned)) + [held])
   start = start_of(held, pinned, places, seed)
   listed_swaps = model.fewest_swaps_in_order(needs, places, held, pinned)
   fewest = model.fewest_swaps_in_any_order(needs, places, held, pinned)

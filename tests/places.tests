@@ -1,5 +1,7 @@
 import rack { Job, Options }
-import ./model { job_of, jobs_of, rack_of, told }
+import ./checks { told }
+import ./inputs { as_listed, job_of, jobs_of, rack_of }
+import ./model
 
 test "each step gives its tools' places, and the plan gives the rack that's left" {
   jobs = [
@@ -27,7 +29,7 @@ test "tools come out first, so an emptied place is filled before a higher one th
 
 test "in a tie, the tool that went in last is the one that's taken out" {
   jobs = [job_of("A", "blue white"), job_of("B", "red"), job_of("C", "gold")]
-  plan = rack.plan_from(rack_of("green red white"), jobs, 3, Options { effort: 0 })
+  plan = rack.plan_from(rack_of("green red white"), jobs, 3, as_listed)
   expect told(jobs, plan.steps)
     == ["-green@0 +blue@0 A: blue@0 white@2", "B: red@1", "-blue@0 +gold@0 C: gold@0"]
   expect plan.swaps == 2 and plan.lower_bound == 2
@@ -36,7 +38,7 @@ test "in a tie, the tool that went in last is the one that's taken out" {
 
 test "of the tools that a step takes out, the one that's needed last is listed last" {
   jobs = [job_of("A", "blue gold"), job_of("B", "red"), job_of("C", "white")]
-  plan = rack.plan_from(rack_of("white red green"), jobs, 3, Options { effort: 0 })
+  plan = rack.plan_from(rack_of("white red green"), jobs, 3, as_listed)
   expect told(jobs, plan.steps) == [
     "-white@0 -green@2 +blue@0 +gold@2 A: blue@0 gold@2",
     "B: red@1",
@@ -62,7 +64,7 @@ test "a job that needs no tools gets a step that changes nothing" {
 
 test "the steps can be followed place by place" (seed: Int) {
   jobs =
-    model.random_jobs(seed, 12, 10, 0, 4).map(job => Job { ..job, tools: job.tools + job.tools })
+    inputs.random_jobs(seed, 12, 10, 0, 4).map(job => Job { ..job, tools: job.tools + job.tools })
   for places in [4, 5, 7, 12] {
     for effort in [0, 5000] {
       plan = rack.plan(jobs, places, Options { effort })

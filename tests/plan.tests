@@ -1,26 +1,22 @@
-import rack { Job, Misfit, NoRoom, Options, Oversized, Rack, Step, TooManyTools }
+import rack { Job, Misfit, NoRoom, Options, Oversized, Rack, TooManyTools }
 import random
-import ./model { Tools, job_of, jobs_of }
+import ./checks { told }
+import ./inputs { ManyJobs, as_listed, job_of, jobs_of }
+import ./model
 
-type ManyJobs = List<Tools> where it.size <= 20
-
-const as_listed = Options { effort: 0 }
 const brief = Options { effort: 5000 }
 
 test "the tool that's needed last is the one that's taken out" {
-  plan = rack.plan(jobs_of("ab c a b"), 2, as_listed)
+  jobs = jobs_of("ab c a b")
+  plan = rack.plan(jobs, 2, as_listed)
   expect plan.swaps == 2
-  expect model.without_places(plan.steps) == [
-    Step { job: 0, unload: [], load: ["a", "b"] },
-    Step { job: 1, unload: ["b"], load: ["c"] },
-    Step { job: 2, unload: [], load: [] },
-    Step { job: 3, unload: ["c"], load: ["b"] },
-  ]
+  expect told(jobs, plan.steps)
+    == ["+a@0 +b@1 ab: a@0 b@1", "-b@1 +c@1 c: c@1", "a: a@0", "-c@1 +b@1 b: b@1"]
 }
 
 test "the steps can be followed, and no others have fewer swaps" (needs: ManyJobs) {
-  jobs = model.jobs_needing(needs)
-  for places in model.smallest_rack(needs)..=6 {
+  jobs = inputs.jobs_needing(needs)
+  for places in inputs.smallest_rack(needs)..=6 {
     for options in [as_listed, brief] {
       plan = rack.plan(jobs, places, options)
       expect model.follow(jobs, places, plan.steps) == plan.swaps
@@ -31,8 +27,8 @@ test "the steps can be followed, and no others have fewer swaps" (needs: ManyJob
 }
 
 test "the order only differs from the listed one if it's better" (needs: ManyJobs) {
-  jobs = model.jobs_needing(needs)
-  for places in model.smallest_rack(needs)..=6 {
+  jobs = inputs.jobs_needing(needs)
+  for places in inputs.smallest_rack(needs)..=6 {
     plan = rack.plan(jobs, places, brief)
     listed_swaps = model.fewest_swaps_in_order(needs, places)
     expect plan.swaps <= listed_swaps
@@ -44,7 +40,7 @@ test "a good listed order is only given up for a better one, when there are many
   seed: Int,
 ) {
   // Small jobs are often covered by larger ones, and 150 tools fill several words of a set.
-  mixed = model.random_jobs(seed, 15, 150, 10, 30) + model.random_jobs(seed, 10, 150, 0, 2)
+  mixed = inputs.random_jobs(seed, 15, 150, 10, 30) + inputs.random_jobs(seed, 10, 150, 0, 2)
   first = rack.plan(mixed, 40, brief)
   jobs = first.order().map(job => mixed[job])
   for effort in [1, 1000, 10_000] {
@@ -87,7 +83,7 @@ test "the search finds an order that was hidden by a shuffle" {
 }
 
 test "the same seed gives the same plan, and another gives another" {
-  jobs = model.random_jobs(1, 25, 30, 3, 8)
+  jobs = inputs.random_jobs(1, 25, 30, 3, 8)
   plan = rack.plan(jobs, 10, Options { effort: 100_000, seed: 1 })
   expect rack.plan(jobs, 10, Options { effort: 100_000, seed: 1 }) == plan
   expect rack.plan(jobs, 10, Options { effort: 100_000, seed: 2 }) != plan
@@ -108,8 +104,8 @@ test "every job that's too large is named" {
 
 test "the refusal names each job that's too large once, in the listed order" (needs: ManyJobs) {
   // The jobs all have one name, and list each tool twice.
-  jobs = model.jobs_needing(needs).map(job => Job { name: "twin", tools: job.tools + job.tools })
-  for places in 0..model.smallest_rack(needs) {
+  jobs = inputs.jobs_needing(needs).map(job => Job { name: "twin", tools: job.tools + job.tools })
+  for places in 0..inputs.smallest_rack(needs) {
     var named = List<Oversized>()
     for job, tools in needs {
       tool_count = model.size_of(tools)
@@ -119,12 +115,12 @@ test "the refusal names each job that's too large once, in the listed order" (ne
     expect rack.plan(jobs, places) fails found and found == TooManyTools { places, jobs: named }
   }
 
-  expect rack.plan(jobs, model.smallest_rack(needs), brief) succeeds
+  expect rack.plan(jobs, inputs.smallest_rack(needs), brief) succeeds
 }
 
 test "a tool that's listed twice takes one place" {
-  steps = rack.plan(jobs_of("abab"), 2).steps
-  expect model.without_places(steps) == [Step { job: 0, unload: [], load: ["a", "b"] }]
+  jobs = jobs_of("abab")
+  expect told(jobs, rack.plan(jobs, 2).steps) == ["+a@0 +b@1 abab: a@0 b@1"]
 }
 
 test "names that differ only in case are two tools" {

@@ -2,7 +2,8 @@
 
 import rack { Job, Options, Rack }
 import random
-import ./model { job_of }
+import ./inputs { as_listed, job_of }
+import ./model
 
 // Each hundred designs use 15 threads, and the next hundred use five new ones.
 fn design(n: Int) -> Job {
@@ -34,7 +35,7 @@ test "a repeat costs no swap, unless the effort is 0" {
   expect plan.swaps == 2 and plan.lower_bound == 2
   expect model.follow(jobs, 3, plan.steps) == 2
 
-  listed = rack.plan(jobs, 3, Options { effort: 0 })
+  listed = rack.plan(jobs, 3, as_listed)
   expect listed.order() == [0, 1, 2, 3] and listed.swaps == 4
 }
 
@@ -55,15 +56,15 @@ fn with_repeats(jobs: [Job], count: Size, seed: Int) -> List<Job> {
 test "from any rack, a plan is no worse than the listed order without its repeats" (seed: Int) {
   // The tools fit in one word of a set, or else fill several.
   for (tool_count, most, places) in [(8, 3, 5), (20, 6, 9), (150, 20, 30)] {
-    held = model.random_jobs(~seed, 1, tool_count, 0, places)[0].tools
-    start = Rack { ..model.scattered(held, places, seed), pinned: held.first_items(each(0, 2)) }
+    held = inputs.random_jobs(~seed, 1, tool_count, 0, places)[0].tools
+    start = Rack { ..inputs.scattered(held, places, seed), pinned: held.first_items(each(0, 2)) }
 
     // The list is in a better order than a small effort would find.
-    drawn = model.random_jobs(seed, 14, tool_count, 0, most)
+    drawn = inputs.random_jobs(seed, 14, tool_count, 0, most)
     ordered = rack.plan_from(start, drawn, places, Options { effort: 20_000 }).order()
     jobs = with_repeats(ordered.map(job => drawn[job]), 6, seed)
 
-    listed = rack.plan_from(start, model.without_repeats(jobs), places, Options { effort: 0 })
+    listed = rack.plan_from(start, model.without_repeats(jobs), places, as_listed)
     for effort in [1, 2, 1000] {
       plan = rack.plan_from(start, jobs, places, Options { effort, seed })
       expect model.follow(jobs, places, plan.steps, held) == plan.swaps

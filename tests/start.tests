@@ -1,10 +1,7 @@
-import rack { ImpossibleRack, Job, Options, Rack }
-import ./model { Tools, job_of, jobs_of, rack_of, told }
-
-type FewJobs = List<Tools> where it.size <= 5
-type ManyJobs = List<Tools> where it.size <= 12
-
-const as_listed = Options { effort: 0 }
+import rack { ImpossibleRack, Options, Rack }
+import ./checks { told }
+import ./inputs { FewJobs, ManyJobs, as_listed, job_of, jobs_of, names_of, rack_of }
+import ./model { Tools }
 
 test "the next day starts from the rack that the last one left" {
   jobs = [
@@ -105,13 +102,13 @@ test "from any rack, the steps can be followed, and no others have fewer swaps" 
   held: Tools,
   seed: Int,
 ) {
-  jobs = model.jobs_needing(needs)
-  for places in model.smallest_rack(needs + [held])..=6 {
-    start = model.scattered(model.names_of(held), places, seed)
+  jobs = inputs.jobs_needing(needs)
+  for places in inputs.smallest_rack(needs + [held])..=6 {
+    start = inputs.scattered(names_of(held), places, seed)
     listed_swaps = model.fewest_swaps_in_order(needs, places, held)
     for effort in [0, 5000] {
       plan = rack.plan_from(start, jobs, places, Options { effort })
-      expect model.follow(jobs, places, plan.steps, model.names_of(held)) == plan.swaps
+      expect model.follow(jobs, places, plan.steps, names_of(held)) == plan.swaps
       expect model.follow_places(jobs, places, plan.steps, start) == plan.final_rack
       in_order = plan.order().map(job => needs[job])
       expect plan.swaps == model.fewest_swaps_in_order(in_order, places, held)
@@ -125,9 +122,9 @@ test "from any rack, the bound holds, and a short list meets it" (
   held: Tools,
   has_spare_place: Bool,
 ) {
-  jobs = model.jobs_needing(needs)
-  places = model.smallest_rack(needs + [held]) + Int(has_spare_place)
-  start = model.scattered(model.names_of(held), places, 0)
+  jobs = inputs.jobs_needing(needs)
+  places = inputs.smallest_rack(needs + [held]) + Int(has_spare_place)
+  start = inputs.scattered(names_of(held), places, 0)
   fewest = model.fewest_swaps_in_any_order(needs, places, held)
   for effort in [0, 1, 100] {
     expect 0 <= rack.plan_from(start, jobs, places, Options { effort }).lower_bound <= fewest
@@ -147,8 +144,8 @@ test "the quick bounds count from the starting rack" {
 
 test "a dozen jobs get a best order from yesterday's rack, and a bound that says so" {
   day = each(0..4)
-  yesterday = rack.plan(model.random_jobs(day, 12, 30, 3, 9), 15, as_listed).final_rack
+  yesterday = rack.plan(inputs.random_jobs(day, 12, 30, 3, 9), 15, as_listed).final_rack
   start = Rack { ..yesterday, pinned: [yesterday.tools[0]] }
-  plan = rack.plan_from(start, model.random_jobs(day + 1, 12, 30, 3, 9), 15)
+  plan = rack.plan_from(start, inputs.random_jobs(day + 1, 12, 30, 3, 9), 15)
   expect plan.swaps > 0 and plan.lower_bound == plan.swaps
 }

@@ -1,10 +1,10 @@
 import rack { Job, NoRoom, Options, Rack, Step, TooManyTools }
 import random
-import ./model { Outcome, Tools, job_of, jobs_of, names_of, rack_of, told }
+import ./checks { told }
+import ./inputs { as_listed, job_of, jobs_of, names_of, rack_of }
+import ./model { Outcome, Tools }
 
 type SomeJobs = List<Tools> where it.size <= 8
-
-const as_listed = Options { effort: 0 }
 
 test "the tool that isn't wanted is the one that's taken out" {
   (start, jobs) = (rack_of("white red green"), [job_of("A", "blue")])
@@ -154,9 +154,9 @@ test "the list changes no order or count, and as many wanted tools are left as c
 ) {
   // Small jobs leave more of a choice.
   needs = if each(false, true) { drawn } else { drawn.map(tools => Tools(tools & -tools)) }
-  (jobs, pinned, names) = (model.jobs_needing(needs), held & chosen, names_of(wanted))
-  places = model.smallest_rack(needs.map(tools => Tools(tools | pinned)) + [held])
-  start = Rack { ..model.scattered(names_of(held), places, seed), pinned: names_of(pinned) }
+  (jobs, pinned, names) = (inputs.jobs_needing(needs), held & chosen, names_of(wanted))
+  places = inputs.smallest_rack(needs.map(tools => Tools(tools | pinned)) + [held])
+  start = Rack { ..inputs.scattered(names_of(held), places, seed), pinned: names_of(pinned) }
   for options in [as_listed, Options { effort: 5000, seed }] {
     plain = rack.plan_from(start, jobs, places, options)
     plan = rack.plan_from(start, jobs, places, options, names)
@@ -215,8 +215,8 @@ test "unwanted tools go first, and then those needed last, unless the plan is wo
     (held, wanted) = (Tools(rng.below(64) & rng.below(64)), Tools(rng.below(64)))
     pinned = Tools(held & (1 << rng.below(6)))
     places = max(model.size_of(held), Size(rng.between(3, 4)))
-    start = Rack { ..model.scattered(names_of(held), places, 0), pinned: names_of(pinned) }
-    (jobs, names) = (model.jobs_needing(needs), names_of(wanted))
+    start = Rack { ..inputs.scattered(names_of(held), places, 0), pinned: names_of(pinned) }
+    (jobs, names) = (inputs.jobs_needing(needs), names_of(wanted))
     plan = rack.plan_from(start, jobs, places, Options { effort: rng.below(2) }, names)
 
     in_order = plan.order().map(job => needs[job])
