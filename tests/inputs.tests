@@ -32,6 +32,15 @@ pub fn names_of(tools: Tools) -> List<Text> {
   names
 }
 
+pub fn tools_named(names: [Text]) -> Tools {
+  var tools = 0
+  for tool in 0..6 {
+    if names.has("tool {tool}") { tools |= 1 << tool }
+  }
+
+  Tools(tools)
+}
+
 pub fn smallest_rack(needs: [Tools]) -> Size { needs.map(tools => size_of(tools)).max() else 0 }
 
 // The words are a rack's tools from place 0 on, and "-" is an empty place.

@@ -1,5 +1,5 @@
 import rack { Job, Misfit, NoRoom, Options, Rack }
-import ./checks { told }
+import ./checks { expect_sound, told }
 import ./inputs { FewJobs, as_listed, job_of, jobs_of, names_of, rack_of }
 import ./model { Tools, size_of }
 
@@ -90,15 +90,10 @@ test "with pins, the plan and the bound match a model that never takes them out"
   (jobs, pinned) = (inputs.jobs_needing(needs), held & chosen)
   places = inputs.smallest_rack(needs.map(tools => Tools(tools | pinned)) + [held])
   start = start_of(held, pinned, places, seed)
-  listed_swaps = model.fewest_swaps_in_order(needs, places, held, pinned)
   fewest = model.fewest_swaps_in_any_order(needs, places, held, pinned)
   for effort in [0, 1, 100, 1_000_000] {
     plan = rack.plan_from(start, jobs, places, Options { effort })
-    expect model.follow(jobs, places, plan.steps, names_of(held)) == plan.swaps
-    expect model.follow_places(jobs, places, plan.steps, start) == plan.final_rack
-    in_order = plan.order().map(job => needs[job])
-    expect plan.swaps == model.fewest_swaps_in_order(in_order, places, held, pinned)
-    expect plan.swaps < listed_swaps or plan.order().is_sorted()
+    expect_sound(plan, needs, places, start)
     expect 0 <= plan.lower_bound <= fewest
     expect effort < 1_000_000 or plan.swaps == plan.lower_bound
   }

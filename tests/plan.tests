@@ -1,6 +1,6 @@
 import rack { Job, Misfit, NoRoom, Options, Oversized, Rack, TooManyTools }
 import random
-import ./checks { told }
+import ./checks { expect_sound, told }
 import ./inputs { ManyJobs, as_listed, job_of, jobs_of }
 import ./model
 
@@ -18,21 +18,8 @@ test "the steps can be followed, and no others have fewer swaps" (needs: ManyJob
   jobs = inputs.jobs_needing(needs)
   for places in inputs.smallest_rack(needs)..=6 {
     for options in [as_listed, brief] {
-      plan = rack.plan(jobs, places, options)
-      expect model.follow(jobs, places, plan.steps) == plan.swaps
-      expect plan.order() == plan.steps.map(step => step.job)
-      expect plan.swaps == model.fewest_swaps_in_order(plan.order().map(job => needs[job]), places)
+      expect_sound(rack.plan(jobs, places, options), needs, places)
     }
-  }
-}
-
-test "the order only differs from the listed one if it's better" (needs: ManyJobs) {
-  jobs = inputs.jobs_needing(needs)
-  for places in inputs.smallest_rack(needs)..=6 {
-    plan = rack.plan(jobs, places, brief)
-    listed_swaps = model.fewest_swaps_in_order(needs, places)
-    expect plan.swaps <= listed_swaps
-    expect plan.swaps < listed_swaps or plan.order().is_sorted()
   }
 }
 

@@ -1,5 +1,5 @@
 import rack { ImpossibleRack, Options, Rack }
-import ./checks { told }
+import ./checks { expect_sound, told }
 import ./inputs { FewJobs, ManyJobs, as_listed, job_of, jobs_of, names_of, rack_of }
 import ./model { Tools }
 
@@ -105,14 +105,8 @@ test "from any rack, the steps can be followed, and no others have fewer swaps" 
   jobs = inputs.jobs_needing(needs)
   for places in inputs.smallest_rack(needs + [held])..=6 {
     start = inputs.scattered(names_of(held), places, seed)
-    listed_swaps = model.fewest_swaps_in_order(needs, places, held)
     for effort in [0, 5000] {
-      plan = rack.plan_from(start, jobs, places, Options { effort })
-      expect model.follow(jobs, places, plan.steps, names_of(held)) == plan.swaps
-      expect model.follow_places(jobs, places, plan.steps, start) == plan.final_rack
-      in_order = plan.order().map(job => needs[job])
-      expect plan.swaps == model.fewest_swaps_in_order(in_order, places, held)
-      expect plan.swaps < listed_swaps or plan.order().is_sorted()
+      expect_sound(rack.plan_from(start, jobs, places, Options { effort }), needs, places, start)
     }
   }
 }

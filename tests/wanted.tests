@@ -1,6 +1,6 @@
 import rack { Job, NoRoom, Options, Rack, Step, TooManyTools }
 import random
-import ./checks { told }
+import ./checks { expect_sound, told }
 import ./inputs { as_listed, job_of, jobs_of, names_of, rack_of }
 import ./model { Outcome, Tools }
 
@@ -162,8 +162,7 @@ test "the list changes no order or count, and as many wanted tools are left as c
     plan = rack.plan_from(start, jobs, places, options, names)
     expect plan.order() == plain.order()
     expect plan.swaps == plain.swaps and plan.lower_bound == plain.lower_bound
-    expect model.follow(jobs, places, plan.steps, names_of(held)) == plan.swaps
-    expect model.follow_places(jobs, places, plan.steps, start) == plan.final_rack
+    expect_sound(plan, needs, places, start)
 
     wanted_left = plan.final_rack.tools.count((_, tool) => names.has(tool))
     best = model.best_outcome(plan.order().map(job => needs[job]), places, held, pinned, wanted)
