@@ -1,9 +1,7 @@
-// Plans long lists with the default options, and follows each plan to see that it works.
+// Plans long lists, and follows each plan to see that it works. One list is made for a deep search.
 
 import rack { Job, Rack }
 import random
-import /src/exhaustive
-import /src/workshop { Workshop }
 
 fn random_jobs(count: Size, tool_count: Size) -> List<Job> {
   var rng = random.new(1)
@@ -56,27 +54,34 @@ fn check_from_rack(jobs: [Job], places: Size, pin_count: Size, wanted: [Text] = 
   Console.print("{jobs.size} jobs from a rack of {places}: {plan.swaps} swaps")
 }
 
-// Every pair of 50 tools is a job, and they all fit in the rack together. So trying every order
-// never has to turn back, and goes as deep as the effort allows.
-fn check_deepest_search() {
+// Has the search that tries every order go as deep as the list is long, which is a job for each
+// pair of these tools, and two more. slow/deep_search.sh calls this with a longer list.
+pub fn check_deepest_search(tool_count: Size) {
   var pairs = List<Job>()
-  for a in 0..50 {
+  for a in 0..tool_count {
     for b in 0..a {
-      pairs.push(Job { name: "pair", tools: ["tool {a}", "tool {b}"] })
+      pairs.push(Job { name: "pair", tools: ["hoop", "tool {a}", "tool {b}"] })
     }
   }
 
-  plan = rack.plan(pairs + [Job { name: "odd one", tools: ["other"] }] + pairs, 50)
-  if plan.swaps != 1 or plan.lower_bound != 1 { panic("the odd job should cost one swap") }
+  // The pairs just fill the rack. Two jobs need one tool more, and cost a swap each if they're done
+  // apart, as they are in the listed order and in the greedy one.
+  small = Job { name: "small", tools: ["other", "tool 0"] }
+  late = Job { name: "late", tools: ["other", "tool {tool_count - 2}", "tool {tool_count - 1}"] }
+  (jobs, places) = ([small] + pairs + [late], tool_count + 1)
+  if rack.plan(jobs, places).swaps != 2 { panic("the default effort shouldn't solve this list") }
 
-  // That plan meets the bound before any search, so run the search by itself too.
-  shop = Workshop.new([], pairs, 50)
-  searched = exhaustive.raise_bound(shop, shop.listed_order(), 0, 100_000_000)
-  if searched.lower_bound != 0 { panic("the pairs alone should cost no swap") }
+  // Trying every order takes the largest jobs first, so it never has to turn back, and it ends with
+  // the small job. Any other order would mean that something else had solved the list.
+  plan = rack.plan(jobs, places, rack.Options { effort: 100_000_000_000 })
+  if plan.swaps != 1 or plan.lower_bound != 1 { panic("the extra tool should cost one swap") }
+  if plan.order() != List.filled_by(jobs.size, turn => Size((turn + 1) % jobs.size)) {
+    panic("the order isn't the one that the deep search finds")
+  }
 }
 
 fn main() {
-  check_deepest_search()
+  check_deepest_search(50)
   check(random_jobs(100, 60), 20)
   check(random_jobs(10_000, 1000), 20)
   check_from_rack(random_jobs(10_000, 1000), 20, 3)

@@ -1,5 +1,5 @@
 import rack { Job, Options }
-import ./inputs { job_of }
+import ./inputs { job_of, jobs_of }
 
 const largest_effort = 1 << 56
 
@@ -11,6 +11,11 @@ test "a huge effort is quick if an effort of 1 meets the bound" {
 
   plan = rack.plan(pairs, 2, Options { effort: each(1, 100_000_000_000, largest_effort) })
   expect plan.swaps == 27 and plan.lower_bound == 27
+}
+
+test "a huge effort is quick if a first order meets the bound" {
+  plan = rack.plan(jobs_of("ab cd bc ef de"), 2, Options { effort: largest_effort })
+  expect plan.swaps == 4 and plan.lower_bound == 4
 }
 
 test "a huge effort is quick if the default meets the bound" {

@@ -46,6 +46,13 @@ test "a small job that's a cheap neighbor for all the rest doesn't hide what the
 }
 
 test "the search stops once it meets the lower bound" {
-  plan = rack.plan(jobs_of("ab cd bc ef de"), 2, Options { effort: 1 << 56 })
-  expect plan.swaps == 4 and plan.lower_bound == 4
+  set_time_limit(120s)
+
+  // The first orders miss the bound, and there are far too many orders to try them all.
+  jobs = inputs.random_jobs(0, 40, 9, 2, 2)
+  unsearched = rack.plan(jobs, 2, Options { effort: 1 })
+  expect unsearched.swaps == 26 and unsearched.lower_bound == 24
+
+  plan = rack.plan(jobs, 2, Options { effort: 1 << 56 })
+  expect plan.swaps == 24 and plan.lower_bound == 24
 }

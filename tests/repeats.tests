@@ -23,6 +23,17 @@ test "reorders at the end of a well ordered list cost no swaps" {
   }
 }
 
+test "a long list that's repeated after an odd job costs only the odd job's swap" {
+  tool_count = each(50, 85)
+  var pairs = List<Job>()
+  for a in 0..tool_count {
+    for b in 0..a { pairs.push(job_of("pair", "{a} {b}")) }
+  }
+
+  plan = rack.plan(pairs + [job_of("odd one", "other")] + pairs, Size(tool_count))
+  expect plan.swaps == 1 and plan.lower_bound == 1
+}
+
 test "a repeat costs no swap, unless the effort is 0" {
   jobs = [
     job_of("A", "red green blue"),
