@@ -20,6 +20,8 @@ pub fn Groups.new(shop: Workshop) -> Groups {
 
   var leaders = List<Size>(), leader_of = shop.listed_order()
   largest_first = shop.listed_order().sorted_by(job => -shop.needs[job].count())
+
+  // This order is why no leader is a repeat. Stating it also saves the prover a long search.
   prove is_largest_first(largest_first, shop)
   for at, job in largest_first {
     invariant leader_of.size == shop.needs.size and shop.has_jobs(leaders) and leaders.size <= at
