@@ -14,10 +14,13 @@ import ./src/rules
 import ./src/search
 import ./src/workshop
 
+// What the calls take, and what a plan is made of.
 pub type Job = rules.Job
 pub type Step = rules.Step
 pub type Placed = rules.Placed
 pub type Rack = rules.Rack
+
+// Why a call is refused.
 pub type TooManyTools = checking.TooManyTools
 pub type Oversized = checking.Oversized
 pub type ImpossibleRack = checking.ImpossibleRack
