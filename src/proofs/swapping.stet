@@ -41,6 +41,9 @@ proof fn ranked_step_is_right(
   require step.unload.size == max(rack.size + step.load.size - places, 0)
   require has_no_duplicates(step.unload), every out in step.unload { rack.has(out) }
   require preference.ranks_highest(step.unload, rack, uses, turn)
+
+  // Code's names are always this short, but an importer's proof has to be told so.
+  require every tool in rack + needed { tool.size <= Size.max_items() }
   claim step.works_on(rack, jobs, places) and has_no_duplicates(step.applied_to(rack))
   claim step.unload.size == 0 or step.applied_to(rack).size == places
   claim step.spares_wanted(rack, turn, preference.wanted.keys(), [], jobs, order)
